@@ -3,7 +3,10 @@
 pub module
 
 import ./core/auction
+import ./core/outcome
 
 pub type Good = auction.Good
 pub type Bid = auction.Bid
 pub type InputError = auction.InputError
+pub type Outcome = outcome.Outcome
+pub type Winner = outcome.Winner

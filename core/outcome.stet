@@ -1,0 +1,118 @@
+// Hands out the goods to the bids that were chosen. This works from the caller's own goods and
+// bids and takes nothing on trust from the search, so a bug there can't overcommit anything.
+
+import ./auction { Bid, Good }
+
+pub data Winner {
+  // Where the bid is in the list of bids, counting from 0.
+  position: Size,
+  name: Text,
+  value: Int,
+}
+
+pub data Outcome {
+  // These are in the order that the bids were listed.
+  winners: List<Winner>,
+
+  // How many of each good are left over. Every good is here, in order, even if none are left.
+  unused: Map<Text, Int>,
+
+  // The sum of the winners' values.
+  value: Int,
+}
+
+// What the search decided about one bid.
+pub type Verdict = lost | won
+
+// Returns none if the chosen bids can't all be granted.
+pub fn award(goods: [Good], bids: [Bid], verdicts: [Verdict]) -> Outcome? {
+  proved require auction.are_valid_goods(goods)
+  require verdicts.size == bids.size
+  claim if result is some(outcome) {
+    are_distinct_bids(outcome.winners, bids)
+      and accounts_for_goods(outcome.unused, outcome.winners, goods, bids)
+      and respects_alternatives(outcome.winners, bids)
+      and outcome.value == outcome.winners.sum(winner => winner.value)
+  }
+
+  var unused = Map.of(goods, good => (good.name, good.quantity))
+  var winners = List<Winner>(), served = Set<Text>()
+  for position, bid in bids {
+    if verdicts[position] is :lost { continue }
+    if bid.one_of is some(label) and not served.add(label) { return none }
+    if not hand_out(edit unused, bid) { return none }
+
+    winners.push(Winner { position, name: bid.name, value: bid.value })
+  }
+
+  value = winners.sum(winner => winner.value)
+  Outcome { winners, unused, value }
+}
+
+// Returns false, with only part of the bundle taken, if some good runs out.
+fn hand_out(edit unused: Map<Text, Int>, bid: Bid) -> Bool {
+  claim if result {
+    every good, before in old unused {
+      unused.get(good) is some(left)
+        and left == before - amount_of(bid.bundle, good)
+        and (left >= 0 or before < 0)
+    }
+  }
+
+  for (good, amount) in bid.bundle {
+    if amount > unused[good] { return false }
+    unused[good] -= amount
+  }
+
+  true
+}
+
+// Each winner is one of the bids, and none is listed twice.
+pub spec fn are_distinct_bids(winners: [Winner], bids: [Bid]) -> Bool {
+  (every winner in winners {
+    winner.position < bids.size
+      and winner.name == bids[winner.position].name
+      and winner.value == bids[winner.position].value
+  })
+    and every i in 0..winners.size {
+      every j in 0..i { winners[j].position < winners[i].position }
+    }
+}
+
+// The winners' whole bundles and what's unused add up to each good's quantity.
+pub spec fn accounts_for_goods(
+  unused: Map<Text, Int>,
+  winners: [Winner],
+  goods: [Good],
+  bids: [Bid],
+) -> Bool {
+  every good in goods {
+    unused.get(good.name) is some(left)
+      and left >= 0
+      and left + granted(winners, bids, good.name) == good.quantity
+  }
+}
+
+pub spec fn respects_alternatives(winners: [Winner], bids: [Bid]) -> Bool {
+  every i in 0..winners.size {
+    every j in 0..i {
+      label_of(winners[i], bids) is none or label_of(winners[i], bids) != label_of(winners[j], bids)
+    }
+  }
+}
+
+spec fn label_of(winner: Winner, bids: [Bid]) -> Text? {
+  if winner.position < bids.size { bids[winner.position].one_of } else { none }
+}
+
+spec fn granted(winners: [Winner], bids: [Bid], good: Text) -> Int {
+  winners.sum(winner => if winner.position < bids.size {
+    amount_of(bids[winner.position].bundle, good)
+  } else {
+    0
+  })
+}
+
+spec fn amount_of(bundle: [(Text, Int)], good: Text) -> Int {
+  bundle.sum(line => if line.0 == good { line.1 } else { 0 })
+}

@@ -1,0 +1,24 @@
+const stock: List<Good> = [Good { name: "lens", quantity: 3 }, Good { name: "van", quantity: 1 }]
+
+const requests: List<Bid> = [
+  Bid { name: "a", value: 5, bundle: [("lens", 1), ("lens", 1)], one_of: "team" },
+  Bid { name: "b", value: 7, bundle: [("lens", 2)] },
+  Bid { name: "c", value: 4, bundle: [("van", 1)], one_of: "team" },
+]
+
+test "winners take their whole bundles, and the rest is unused" {
+  outcome = try award(stock, requests, [:lost, :won, :won])
+  expect outcome.winners.map(winner => (winner.position, winner.value)) == [(1, 7), (2, 4)]
+  expect outcome.unused == Map.of_pairs([("lens", 1), ("van", 0)])
+  expect outcome.value == 11
+}
+
+test "a good that a bundle names twice is taken twice" {
+  outcome = try award(stock, requests, [:won, :lost, :lost])
+  expect outcome.unused["lens"] == 1
+}
+
+test "a wrong choice is never handed out" {
+  expect award(stock, requests, [:won, :won, :lost]) is none
+  expect award(stock, requests, [:won, :lost, :won]) is none
+}
