@@ -1,0 +1,45 @@
+fn one_each(names: [Str]) -> List<Good> { names.map(name => Good { name, quantity: 1 }) }
+
+fn bid(name: Str, value: Int, goods: [Str], one_of: Text? = none) -> Bid {
+  Bid { name, value, bundle: goods.map(good => (copy good, 1)), one_of }
+}
+
+fn names(picked: Outcome) -> List<Text> { picked.winners.map(winner => winner.name) }
+
+test "two smaller bids beat the highest one, and its other goods go unused" {
+  bids = [bid("all", 10, ["x", "y", "z"]), bid("left", 6, ["x"]), bid("right", 5, ["y"])]
+  picked = pick(one_each(["x", "y", "z"]), bids)
+  expect names(picked) == ["left", "right"] and picked.value == 11
+  expect picked.unused == Map.of_pairs([("x", 0), ("y", 0), ("z", 1)])
+}
+
+test "only one alternative wins, even if there's enough for both" {
+  bids = [bid("first", 4, ["x"], "team"), bid("second", 6, ["y"], "team")]
+  expect names(pick(one_each(["x", "y"]), bids)) == ["second"]
+}
+
+test "a label isn't confused with a good of the same name" {
+  bids = [bid("a", 4, ["x"]), bid("b", 6, ["y"], "x")]
+  expect names(pick(one_each(["x", "y"]), bids)) == ["a", "b"]
+}
+
+test "an empty auction has no winners" {
+  expect pick([], []).value == 0
+  expect pick(one_each(["x"]), []).unused["x"] == 1
+}
+
+test "a bid for nothing wins, and a bid of nothing doesn't" {
+  expect names(pick(one_each(["x"]), [bid("a", 1, []), bid("b", 0, ["x"])])) == ["a"]
+}
+
+test "a bid for more than exists loses, even if its amounts overflow" {
+  most = Int.max_value()
+  bids = [
+    Bid { name: "a", value: 9, bundle: [("x", most), ("x", most)] },
+    Bid { name: "b", value: 1, bundle: [("x", most)] },
+  ]
+
+  expect names(pick([Good { name: "x", quantity: most }], bids)) == ["b"]
+}
+
+expect pick([], [bid("a", 1, ["x"])]) fails :unknown_good("a", "x")

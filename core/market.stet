@@ -1,0 +1,63 @@
+// The auction in the form that's searched. Goods are numbered, and each set of alternatives is one
+// more good, of which there's only one.
+
+import ./auction { Bid, Good }
+
+pub data Need { good: Size, amount: Int }
+
+// A bid that has some value, and that could be granted if it were the only one.
+pub data Offer {
+  // Where the bid is in the caller's list.
+  position: Size,
+  value: Int,
+
+  // Each amount is positive, and no good appears twice.
+  needs: List<Need>,
+}
+
+pub data Market { supply: List<Int>, offers: List<Offer> }
+
+// The goods and bids have to be valid.
+pub fn Market.of(goods: [Good], bids: [Bid]) -> Market {
+  var supply = goods.map(good => good.quantity), good_numbers = Map<Text, Size>()
+  for number, good in goods { good_numbers[good.name] = number }
+
+  var offers = List<Offer>(), set_numbers = Map<Text, Size>()
+  for position, bid in bids {
+    if bid.value == 0 { continue }
+    var needs = needs_of(bid, good_numbers, supply) else continue
+    if bid.one_of is some(label) {
+      good = set_numbers.get_or_insert(label, supply.size)
+      if good == supply.size { supply.push(1) }
+      needs.push(Need { good, amount: 1 })
+    }
+
+    offers.push(Offer { position, value: bid.value, needs })
+  }
+
+  Market { supply, offers }
+}
+
+// Returns none if the bid asks for more of some good than exists.
+fn needs_of(bid: Bid, good_numbers: Map<Text, Size>, supply: [Int]) -> List<Need>? {
+  var amounts = Map<Size, Int>()
+  for (name, amount) in bid.bundle {
+    if amount == 0 { continue }
+    good = good_numbers[name]
+    edit total = amounts.get_or_insert(good, 0)
+    if amount > supply[good] - total { return none }
+    total += amount
+  }
+
+  amounts.map((good, amount) => Need { good, amount })
+}
+
+pub fn Offer.fits(self, left: [Int]) -> Bool { @needs.all(need => need.amount <= left[need.good]) }
+
+pub fn Offer.take_from(self, edit left: List<Int>) {
+  for need in @needs { left[need.good] -= need.amount }
+}
+
+pub fn Offer.give_back(self, edit left: List<Int>) {
+  for need in @needs { left[need.good] += need.amount }
+}

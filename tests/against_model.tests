@@ -1,0 +1,70 @@
+// Compares the package with the model on many small auctions.
+
+import bundles { Bid, Good, Outcome }
+import random
+import ./model
+
+fn expect_feasible(goods: [Good], bids: [Bid], outcome: Outcome) {
+  won = outcome.winners.map(winner => bids[winner.position])
+  expect model.can_all_win(goods, won)
+  expect outcome.value == won.sum(bid => bid.value)
+  expect outcome.unused.keys() == goods.map(good => good.name)
+  for good in goods {
+    expect outcome.unused[good.name] == good.quantity - model.amount_wanted(won, good.name)
+  }
+}
+
+fn expect_agreement(goods: [Good], bids: [Bid]) {
+  outcome = bundles.pick(goods, bids)
+  expect_feasible(goods, bids, outcome)
+  expect outcome.value == model.best_value(goods, bids)
+}
+
+// With so few goods, labels and values, clashes and ties are common.
+type Small = Int where 0 <= it <= 3
+type SmallBid { value: Small, bundle: List<(Small, Small)>, one_of: Bool? }
+type SmallBids = List<SmallBid> where it.size <= 8
+
+test "tiny auctions agree with the model" (quantities: [Small; 4], sketches: SmallBids) {
+  goods = List.filled_by(4, i => Good { name: "g{i}", quantity: quantities[i] })
+  bids = List.filled_by(sketches.size, i => Bid {
+    name: "b{i}",
+    value: sketches[i].value,
+    bundle: sketches[i].bundle.first_items(3).map(((good, amount)) => ("g{good}", Int(amount))),
+    one_of: sketches[i].one_of.map(label => "{label}"),
+  })
+
+  expect_agreement(goods, bids)
+}
+
+// Twelve bids, which each want a fair part of up to three goods. Values and amounts are small
+// multiples of their units plus a little noise, so that large ones differ only in their last
+// digits.
+fn crowded_auction(seed: Int, value_unit: Int, amount_unit: Int) -> (List<Good>, List<Bid>) {
+  var rng = random.new(seed), goods = List<Good>(), bids = List<Bid>()
+  for i in 0..rng.between(1, 8) {
+    goods.push(Good { name: "g{i}", quantity: rng.between(3, 8) * amount_unit + rng.below(3) })
+  }
+
+  for i in 0..12 {
+    var bundle = List<(Text, Int)>()
+    for good in rng.sample(goods, rng.between(1, min(3, goods.size))) {
+      bundle.push((good.name, rng.between(1, 4) * amount_unit + rng.below(2)))
+    }
+
+    value = rng.between(1, 6) * value_unit + rng.below(3)
+    one_of: Text? = if rng.chance(0.4) { "t{rng.below(3)}" } else { none }
+    bids.push(Bid { name: "b{i}", value, bundle, one_of })
+  }
+
+  (goods, bids)
+}
+
+test "crowded auctions agree with the model, with numbers of every size" {
+  value_unit = each(1, 1000, Int.max_value() / 73)
+  amount_unit = each(1, 1 << 30, Int.max_value() / 9)
+  for seed in 0..60 {
+    (goods, bids) = crowded_auction(seed, value_unit, amount_unit)
+    expect_agreement(goods, bids)
+  }
+}
