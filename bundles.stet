@@ -3,6 +3,7 @@
 pub module
 
 import ./core/auction
+import ./core/groups
 import ./core/market { Market }
 import ./core/outcome { Verdict }
 import ./core/search { Search }
@@ -25,11 +26,12 @@ pub fn pick(goods: [Good], bids: [Bid]) -> Outcome fails InputError {
   claim if succeeds { result.value == result.winners.sum(winner => winner.value) }
 
   auction.validate(goods, bids)
-  market = Market.of(goods, bids)
-  var search = Search(market)
-  while not search.is_finished() { search.advance(market) }
-
   var verdicts = List.filled(bids.size, Verdict.lost)
-  for offer in search.best { verdicts[market.offers[offer].position] = :won }
+  for group in groups.split(Market.of(goods, bids)) {
+    var search = Search(group)
+    while not search.is_finished() { search.advance(group) }
+    for offer in search.best { verdicts[group.offers[offer].position] = :won }
+  }
+
   outcome.award(goods, bids, verdicts) else panic("the search chose bids that don't fit together")
 }

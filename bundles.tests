@@ -43,3 +43,15 @@ test "a bid for more than exists loses, even if its amounts overflow" {
 }
 
 expect pick([], [bid("a", 1, ["x"])]) fails :unknown_good("a", "x")
+
+// Searched together, these would have 3^500 selections.
+test "unrelated contests are searched separately" {
+  var goods = List<Good>(), bids = List<Bid>()
+  for i in 0..500 {
+    goods.push(Good { name: "room {i}", quantity: 1 })
+    bids.push(bid("low {i}", 2, ["room {i}"]))
+    bids.push(bid("high {i}", 3, ["room {i}"]))
+  }
+
+  expect pick(goods, bids).value == 1500
+}

@@ -1,0 +1,38 @@
+import ./auction { Bid, Good }
+
+const stock: List<Good> = [
+  Good { name: "x", quantity: 1 },
+  Good { name: "y", quantity: 1 },
+  Good { name: "z", quantity: 1 },
+  Good { name: "cable", quantity: 2 },
+]
+
+// Each bundle has one of each good that it names.
+fn grouped(bundles: [(List<Str>, Text?)]) -> List<List<Size>> {
+  bids = List.filled_by(bundles.size, i => Bid {
+    name: "b{i}",
+    value: 1,
+    bundle: bundles[i].0.map(good => (copy good, 1)),
+    one_of: bundles[i].1,
+  })
+
+  split(Market.of(stock, bids)).map(group => group.offers.map(offer => offer.position))
+}
+
+test "a chain of shared goods makes one group" {
+  expect grouped([(["x"], none), (["z"], none), (["y"], none), (["x", "y"], none)])
+    == [[0, 2, 3], [1]]
+}
+
+test "alternatives are in one group, though they share no good" {
+  expect grouped([(["x"], "team"), (["y"], "other"), (["z"], "team")]) == [[0, 2], [1]]
+}
+
+test "a good links bids only if there isn't enough of it" {
+  expect grouped([(["cable"], none), (["cable"], none)]) == [[0], [1]]
+  expect grouped([(["cable"], none), (["cable"], none), (["cable"], none)]) == [[0, 1, 2]]
+}
+
+test "a bid that can't be met links nothing" {
+  expect grouped([(["x"], none), (["x", "y", "y"], none), (["y"], none)]) == [[0], [2]]
+}
