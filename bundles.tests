@@ -55,3 +55,31 @@ test "unrelated contests are searched separately" {
 
   expect pick(goods, bids).value == 1500
 }
+
+fn costs(picked: Outcome) -> List<Int?> { picked.winners.map(winner => winner.cost_to_others) }
+
+test "the winner of a single good costs the second highest bid" {
+  bids = [bid("a", 3, ["x"]), bid("b", 9, ["x"]), bid("c", 7, ["x"]), bid("alone", 4, ["y"])]
+  expect costs(pick(one_each(["x", "y"]), bids)) == [7, 0]
+}
+
+test "each of two winners costs what the other couldn't make up" {
+  bids = [bid("both", 10, ["x", "y"]), bid("left", 8, ["x"]), bid("right", 5, ["y"])]
+  expect costs(pick(one_each(["x", "y"]), bids)) == [5, 2]
+}
+
+test "in a tie, the winner costs its whole bid" {
+  expect costs(pick(one_each(["x"]), [bid("a", 5, ["x"]), bid("b", 5, ["x"])])) == [5]
+}
+
+test "a team's own second choice isn't a cost to others" {
+  bids = [bid("first", 10, ["x"], "team"), bid("second", 8, ["y"], "team"), bid("rival", 1, ["x"])]
+  picked = pick(one_each(["x", "y"]), bids)
+  expect names(picked) == ["first"] and costs(picked) == [1]
+}
+
+test "pushing a team to its second choice costs it the difference" {
+  bids = [bid("first", 10, ["x"], "team"), bid("second", 8, ["y"], "team"), bid("rival", 7, ["x"])]
+  picked = pick(one_each(["x", "y"]), bids)
+  expect names(picked) == ["second", "rival"] and costs(picked) == [0, 2]
+}

@@ -11,28 +11,35 @@ pub data Offer {
   position: Size,
   value: Int,
 
+  // Offers have the same team only if they're alternatives.
+  team: Size,
+
   // Each amount is positive, and no good appears twice.
   needs: List<Need>,
 }
 
 pub data Market { supply: List<Int>, offers: List<Offer> }
 
+data AlternativeSet { good: Size, team: Size }
+
 // The goods and bids have to be valid.
 pub fn Market.of(goods: [Good], bids: [Bid]) -> Market {
   var supply = goods.map(good => good.quantity), good_numbers = Map<Text, Size>()
   for number, good in goods { good_numbers[good.name] = number }
 
-  var offers = List<Offer>(), set_numbers = Map<Text, Size>()
+  var offers = List<Offer>(), sets = Map<Text, AlternativeSet>()
   for position, bid in bids {
     if bid.value == 0 { continue }
     var needs = needs_of(bid, good_numbers, supply) else continue
+    var team = position
     if bid.one_of is some(label) {
-      good = set_numbers.get_or_insert(label, supply.size)
-      if good == supply.size { supply.push(1) }
-      needs.push(Need { good, amount: 1 })
+      set = sets.get_or_insert(label, AlternativeSet { good: supply.size, team })
+      if set.good == supply.size { supply.push(1) }
+      needs.push(Need { good: set.good, amount: 1 })
+      team = set.team
     }
 
-    offers.push(Offer { position, value: bid.value, needs })
+    offers.push(Offer { position, value: bid.value, team, needs })
   }
 
   Market { supply, offers }

@@ -8,6 +8,10 @@ pub data Winner {
   position: Size,
   name: Text,
   value: Int,
+
+  // How much more the other bids would have won in all, had this one and its alternatives not been
+  // made. It's between 0 and `value`, and is none unless all the searches behind it finished.
+  cost_to_others: Int?,
 }
 
 pub data Outcome {
@@ -22,9 +26,9 @@ pub data Outcome {
 }
 
 // What the search decided about one bid.
-pub type Verdict = lost | won
+pub type Verdict = lost | won(cost_to_others: Int?)
 
-// Returns none if the chosen bids can't all be granted.
+// Returns none if the chosen bids can't all be granted, or if a cost is impossible.
 pub fn award(goods: [Good], bids: [Bid], verdicts: [Verdict]) -> Outcome? {
   proved require auction.are_valid_goods(goods)
   require verdicts.size == bids.size
@@ -32,17 +36,19 @@ pub fn award(goods: [Good], bids: [Bid], verdicts: [Verdict]) -> Outcome? {
     are_distinct_bids(outcome.winners, bids)
       and accounts_for_goods(outcome.unused, outcome.winners, goods, bids)
       and respects_alternatives(outcome.winners, bids)
+      and has_fair_costs(outcome.winners)
       and outcome.value == outcome.winners.sum(winner => winner.value)
   }
 
   var unused = Map.of(goods, good => (good.name, good.quantity))
   var winners = List<Winner>(), served = Set<Text>()
   for position, bid in bids {
-    if verdicts[position] is :lost { continue }
+    :won(cost_to_others) = verdicts[position] else continue
+    if cost_to_others is some(cost) and not (0 <= cost <= bid.value) { return none }
     if bid.one_of is some(label) and not served.add(label) { return none }
     if not hand_out(edit unused, bid) { return none }
 
-    winners.push(Winner { position, name: bid.name, value: bid.value })
+    winners.push(Winner { position, name: bid.name, value: bid.value, cost_to_others })
   }
 
   value = winners.sum(winner => winner.value)
@@ -98,6 +104,12 @@ pub spec fn respects_alternatives(winners: [Winner], bids: [Bid]) -> Bool {
     every j in 0..i {
       label_of(winners[i], bids) is none or label_of(winners[i], bids) != label_of(winners[j], bids)
     }
+  }
+}
+
+pub spec fn has_fair_costs(winners: [Winner]) -> Bool {
+  every winner in winners {
+    if winner.cost_to_others is some(cost) { 0 <= cost <= winner.value }
   }
 }
 

@@ -34,6 +34,25 @@ pub fn Search.new(market: Market) -> Search {
   }
 }
 
+// Starts a search of the same market in which a team doesn't take part. The other winners still
+// fit, so they're the selection to beat, and nothing can beat what this search found.
+pub fn Search.without_team(self, market: Market, team: Size) -> Search {
+  proved require @is_finished()
+
+  best = @best.filter(offer => market.offers[offer].team != team)
+  Search {
+    best_value: best.sum(offer => market.offers[offer].value),
+    best,
+    statuses: market.offers.map(offer => if offer.team == team {
+      Status.rejected
+    } else {
+      Status.open
+    }),
+    left: market.supply,
+    ceiling: @best_value,
+  }
+}
+
 // Whether every branch has been searched or ruled out, so that `best` can't be beaten.
 pub fn Search.is_finished(self) -> Bool { @ceiling <= @best_value and @pending.is_empty() }
 

@@ -18,6 +18,11 @@ fn expect_agreement(goods: [Good], bids: [Bid]) {
   outcome = bundles.pick(goods, bids)
   expect_feasible(goods, bids, outcome)
   expect outcome.value == model.best_value(goods, bids)
+
+  won = outcome.winners.map(winner => bids[winner.position])
+  for at, winner in outcome.winners {
+    expect winner.cost_to_others == model.cost_to_others(goods, bids, won, won[at])
+  }
 }
 
 // With so few goods, labels and values, clashes and ties are common.

@@ -22,6 +22,17 @@ pub fn can_all_win(goods: [Good], bids: [Bid]) -> Bool {
 // Tries every selection.
 pub fn best_value(goods: [Good], bids: [Bid]) -> Int { best_with(goods, [], bids) }
 
+// What the others would win without the winner's team, less what they did win.
+pub fn cost_to_others(goods: [Good], bids: [Bid], won: [Bid], winner: Bid) -> Int {
+  best_value(goods, others(bids, winner)) - others(won, winner).sum(bid => bid.value)
+}
+
+fn others(bids: [Bid], winner: Bid) -> List<Bid> {
+  bids.filter(
+    bid => bid.name != winner.name and (bid.one_of is none or bid.one_of != winner.one_of)
+  )
+}
+
 fn best_with(goods: [Good], chosen: List<Bid>, rest: [Bid]) -> Int {
   next = rest.first() else return chosen.sum(bid => bid.value)
   without = best_with(goods, chosen, rest[1..])

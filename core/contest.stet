@@ -1,0 +1,49 @@
+// All the searches for one group: the first finds its winners, and then one more for each winner
+// finds what the others would have got without it.
+
+import ./market { Market }
+import ./outcome { Verdict }
+import ./search { Search }
+
+pub type Contest {
+  market: Market,
+  main: Search,
+
+  // The costs that are known so far, in the order of `main.best`, and the search for the next one.
+  costs: List<Int> = [],
+  rerun: Search? = none,
+}
+  claim @costs.is_empty() or @main.is_finished()
+
+pub fn Contest.new(take market: Market) -> Contest { Contest { main: Search(market), market } }
+
+pub fn Contest.is_finished(self) -> Bool { @main.is_finished() and @costs.size == @main.best.size }
+
+// Does a little more of an unfinished contest.
+pub fn Contest.advance(edit self) {
+  if not @main.is_finished() { return @main.advance(@market) }
+
+  winner = @market.offers[@main.best[@costs.size]]
+  edit rerun = @rerun else {
+    @rerun = @main.without_team(@market, winner.team)
+    return
+  }
+
+  if not rerun.is_finished() { return rerun.advance(@market) }
+  @costs.push(cost_to_others(winner.value, @main, rerun))
+  @rerun = none
+}
+
+// What the others get without the winner, less what they get beside it.
+fn cost_to_others(winning_value: Int, with_winner: Search, without_winner: Search) -> Int {
+  proved require with_winner.is_finished() and without_winner.is_finished()
+
+  without_winner.best_value - (with_winner.best_value - winning_value)
+}
+
+// Marks this group's winners in a list that has a verdict for each of the caller's bids.
+pub fn Contest.report(self, edit verdicts: List<Verdict>) {
+  for at, offer in @main.best {
+    verdicts[@market.offers[offer].position] = :won(@costs.get(at))
+  }
+}
