@@ -14,8 +14,19 @@ pub type InputError = auction.InputError
 pub type Outcome = outcome.Outcome
 pub type Winner = outcome.Winner
 
+// The work that all of a call's searches may do together. A step is about one number looked at.
+pub type StepLimit = Int where it >= 0
+
+// This many steps would take centuries.
+pub const no_limit: StepLimit = Int.max_value()
+
 // Picks the bids that are worth the most together, and works out what each costs the others.
-pub fn pick(goods: [Good], bids: [Bid]) -> Outcome fails InputError {
+//
+// A hard auction can take longer than anyone would wait, so give a `step_limit` for bids that you
+// don't control. If it's reached, the winners are the best that were found, `is_best` says whether
+// they're known to be the best of all, and the costs that weren't finished are none.
+pub fn pick(goods: [Good], bids: [Bid], step_limit: StepLimit = no_limit) -> Outcome
+    fails InputError {
   claim succeeds == (auction.are_valid_goods(goods) and auction.are_valid_bids(bids, goods))
   claim if succeeds { outcome.are_distinct_bids(result.winners, bids) }
   claim if succeeds {
@@ -27,12 +38,12 @@ pub fn pick(goods: [Good], bids: [Bid]) -> Outcome fails InputError {
   claim if succeeds { result.value == result.winners.sum(winner => winner.value) }
 
   auction.validate(goods, bids)
-  var verdicts = List.filled(bids.size, Verdict.lost)
-  for group in groups.split(Market.of(goods, bids)) {
-    var contest = Contest(group)
-    while not contest.is_finished() { contest.advance() }
-    contest.report(edit verdicts)
-  }
+  var contests = groups.split(Market.of(goods, bids)).map(group => Contest(group))
+  contest.run_all(edit contests, step_limit)
 
-  outcome.award(goods, bids, verdicts) else panic("the search gave an impossible answer")
+  var verdicts = List.filled(bids.size, Verdict.lost)
+  for group in contests { group.report(edit verdicts) }
+  upper_bound = contests.sum(group => group.upper_bound())
+  outcome.award(goods, bids, verdicts, upper_bound)
+    else panic("the search gave an impossible answer")
 }

@@ -1,3 +1,5 @@
+import random
+
 fn one_each(names: [Str]) -> List<Good> { names.map(name => Good { name, quantity: 1 }) }
 
 fn bid(name: Str, value: Int, goods: [Str], one_of: Text? = none) -> Bid {
@@ -82,4 +84,26 @@ test "pushing a team to its second choice costs it the difference" {
   bids = [bid("first", 10, ["x"], "team"), bid("second", 8, ["y"], "team"), bid("rival", 7, ["x"])]
   picked = pick(one_each(["x", "y"]), bids)
   expect names(picked) == ["second", "rival"] and costs(picked) == [0, 2]
+}
+
+test "with no steps, there's a greedy selection and no costs" {
+  bids = [bid("all", 10, ["x", "y"]), bid("left", 6, ["x"]), bid("right", 6, ["y"])]
+  picked = pick(one_each(["x", "y"]), bids, step_limit: 0)
+  expect names(picked) == ["all"] and costs(picked) == [none]
+  expect not picked.is_best() and picked.upper_bound >= 12
+}
+
+test "a hard group doesn't keep an easy one from getting its costs" {
+  var rng = random.new(1), goods = List<Good>(), bids = List<Bid>()
+  for i in 0..40 { goods.push(Good { name: "g{i}", quantity: 1 }) }
+  for i in 0..200 {
+    bundle = rng.sample(goods, 4).map(good => (good.name, 1))
+    bids.push(Bid { name: "b{i}", value: rng.between(900, 1000), bundle })
+  }
+
+  bids.extend([bid("low", 2, ["x"]), bid("high", 3, ["x"])])
+  picked = pick(goods + one_each(["x"]), bids, step_limit: 200_000)
+  expect not picked.is_best()
+  expect picked.winners.filter(winner => winner.cost_to_others is not none)
+    == [Winner { position: 201, name: "high", value: 3, cost_to_others: 2 }]
 }

@@ -7,6 +7,7 @@ import ./search { Search }
 
 pub type Contest {
   market: Market,
+  market_size: Int,
   main: Search,
 
   // The costs that are known so far, in the order of `main.best`, and the search for the next one.
@@ -15,12 +16,36 @@ pub type Contest {
 }
   claim @costs.is_empty() or @main.is_finished()
 
-pub fn Contest.new(take market: Market) -> Contest { Contest { main: Search(market), market } }
+pub fn Contest.new(take market: Market) -> Contest {
+  market.sort_by_promise()
+  Contest { market_size: market.size(), main: Search(market), market }
+}
 
-pub fn Contest.is_finished(self) -> Bool { @main.is_finished() and @costs.size == @main.best.size }
+// Advances the contests until they're all finished or the steps run out. They get equal shares, and
+// then share what's left over, so a hard group can't keep the easy ones from finishing.
+pub fn run_all(edit contests: List<Contest>, step_limit: Int) {
+  var left = step_limit
+  while left > 0 {
+    unfinished = contests.count(contest => not contest.is_finished())
+    if unfinished == 0 { return }
+
+    share = left.ceil_div(unfinished)
+    for edit contest in contests {
+      stop_at = max(left - share, 0)
+      while left > stop_at and not contest.is_finished() {
+        contest.advance()
+        left -= contest.market_size
+      }
+    }
+  }
+}
+
+pub fn Contest.upper_bound(self) -> Int { @main.upper_bound() }
+
+fn Contest.is_finished(self) -> Bool { @main.is_finished() and @costs.size == @main.best.size }
 
 // Does a little more of an unfinished contest.
-pub fn Contest.advance(edit self) {
+fn Contest.advance(edit self) {
   if not @main.is_finished() { return @main.advance(@market) }
 
   winner = @market.offers[@main.best[@costs.size]]

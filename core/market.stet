@@ -59,6 +59,19 @@ fn needs_of(bid: Bid, good_numbers: Map<Text, Size>, supply: [Int]) -> List<Need
   amounts.map((good, amount) => Need { good, amount })
 }
 
+// The steps that it takes to look through the whole market once.
+pub fn Market.size(self) -> Int { @supply.size + @offers.sum(offer => 1 + offer.needs.size) }
+
+// Puts first the offers that a greedy choice should try first, which are those that give the most
+// value for their share of the goods. The square root keeps a large bundle from ranking too low.
+pub fn Market.sort_by_promise(edit self) {
+  @offers.sort_by(offer => {
+    var share = 0.0
+    for need in offer.needs { share += F64(need.amount) / F64(@supply[need.good]) }
+    share.sqrt() / F64(offer.value)
+  })
+}
+
 pub fn Offer.fits(self, left: [Int]) -> Bool { @needs.all(need => need.amount <= left[need.good]) }
 
 pub fn Offer.take_from(self, edit left: List<Int>) {

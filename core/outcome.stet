@@ -23,13 +23,19 @@ pub data Outcome {
 
   // The sum of the winners' values.
   value: Int,
+
+  // No selection is worth more than this. It's above `value` only if the step limit was reached.
+  upper_bound: Int,
 }
+
+// Whether the winners are known to be the most valuable selection.
+pub fn Outcome.is_best(self) -> Bool { @value == @upper_bound }
 
 // What the search decided about one bid.
 pub type Verdict = lost | won(cost_to_others: Int?)
 
 // Returns none if the chosen bids can't all be granted, or if a cost is impossible.
-pub fn award(goods: [Good], bids: [Bid], verdicts: [Verdict]) -> Outcome? {
+pub fn award(goods: [Good], bids: [Bid], verdicts: [Verdict], upper_bound: Int) -> Outcome? {
   proved require auction.are_valid_goods(goods)
   require verdicts.size == bids.size
   claim if result is some(outcome) {
@@ -52,7 +58,7 @@ pub fn award(goods: [Good], bids: [Bid], verdicts: [Verdict]) -> Outcome? {
   }
 
   value = winners.sum(winner => winner.value)
-  Outcome { winners, unused, value }
+  Outcome { winners, unused, value, upper_bound }
 }
 
 // Returns false, with only part of the bundle taken, if some good runs out.

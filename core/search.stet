@@ -1,7 +1,8 @@
 // A depth-first branch and bound for the most valuable offers that fit together.
 //
-// The search keeps its own stack, so its depth has no limit. It names offers by their indexes in
-// the market, and every call has to be given the market that it started with.
+// The search keeps its own stack, so it can stop at any point and its depth has no limit. It names
+// offers by their indexes in the market, and every call has to be given the market that it started
+// with.
 
 import ./market { Market }
 
@@ -26,12 +27,16 @@ pub type Search {
   pending: List<Branch> = [],
 }
 
+// Starts from a greedy selection, so that there's an answer however soon the search stops.
 pub fn Search.new(market: Market) -> Search {
-  Search {
+  var search = Search {
     statuses: List.filled(market.offers.size, Status.open),
     left: market.supply,
     ceiling: market.offers.sum(offer => offer.value),
   }
+
+  search.complete_greedily(market, List.filled_by(market.offers.size, index => index))
+  search
 }
 
 // Starts a search of the same market in which a team doesn't take part. The other winners still
@@ -55,6 +60,16 @@ pub fn Search.without_team(self, market: Market, team: Size) -> Search {
 
 // Whether every branch has been searched or ruled out, so that `best` can't be beaten.
 pub fn Search.is_finished(self) -> Bool { @ceiling <= @best_value and @pending.is_empty() }
+
+// No selection is worth more than this.
+pub fn Search.upper_bound(self) -> Int {
+  claim result >= @best_value
+  claim if @is_finished() { result == @best_value }
+
+  var bound = max(@best_value, @ceiling)
+  for branch in @pending { bound = max(bound, branch.ceiling) }
+  bound
+}
 
 pub fn Search.advance(edit self, market: Market) {
   if @ceiling > @best_value { @explore(market) } else { @backtrack(market) }

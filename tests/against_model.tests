@@ -17,7 +17,7 @@ fn expect_feasible(goods: [Good], bids: [Bid], outcome: Outcome) {
 fn expect_agreement(goods: [Good], bids: [Bid]) {
   outcome = bundles.pick(goods, bids)
   expect_feasible(goods, bids, outcome)
-  expect outcome.value == model.best_value(goods, bids)
+  expect outcome.value == model.best_value(goods, bids) and outcome.is_best()
 
   won = outcome.winners.map(winner => bids[winner.position])
   for at, winner in outcome.winners {
@@ -71,5 +71,23 @@ test "crowded auctions agree with the model, with numbers of every size" {
   for seed in 0..60 {
     (goods, bids) = crowded_auction(seed, value_unit, amount_unit)
     expect_agreement(goods, bids)
+  }
+}
+
+test "wherever the steps run out, what's reported is true" {
+  (goods, bids) = crowded_auction(each(0..40), 1000, 1)
+  best = model.best_value(goods, bids)
+  unlimited = bundles.pick(goods, bids)
+
+  var step_limit = 0, outcome = bundles.pick(goods, bids, 0)
+  while outcome != unlimited {
+    expect_feasible(goods, bids, outcome)
+    expect outcome.value <= best <= outcome.upper_bound
+    for winner in outcome.winners {
+      if winner.cost_to_others is not none { expect unlimited.winners.has(winner) }
+    }
+
+    step_limit += 20 + step_limit / 8
+    outcome = bundles.pick(goods, bids, step_limit)
   }
 }
