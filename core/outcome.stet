@@ -49,6 +49,11 @@ pub fn award(goods: [Good], bids: [Bid], verdicts: [Verdict], upper_bound: Int) 
   var unused = Map.of(goods, good => (good.name, good.quantity))
   var winners = List<Winner>(), served = Set<Text>()
   for position, bid in bids {
+    invariant respects_alternatives(winners, bids)
+    invariant every winner in winners {
+      if label_of(winner, bids) is some(label) { served.has(label) }
+    }
+
     :won(cost_to_others) = verdicts[position] else continue
     if cost_to_others is some(cost) and not (0 <= cost <= bid.value) { return none }
     if bid.one_of is some(label) and not served.add(label) { return none }
