@@ -7,7 +7,6 @@ import ./search { Search }
 
 pub type Contest {
   market: Market,
-  market_size: Int,
   main: Search,
 
   // The costs that are known so far, in the order of `main.best`, and the search for the next one.
@@ -18,7 +17,7 @@ pub type Contest {
 
 pub fn Contest.new(take market: Market) -> Contest {
   market.sort_by_promise()
-  Contest { market_size: market.size(), main: Search(market), market }
+  Contest { main: Search(market), market }
 }
 
 // Advances the contests until they're all finished or the steps run out. They get equal shares, and
@@ -32,10 +31,7 @@ pub fn run_all(edit contests: List<Contest>, step_limit: Int) {
     share = left.ceil_div(unfinished)
     for edit contest in contests {
       stop_at = max(left - share, 0)
-      while left > stop_at and not contest.is_finished() {
-        contest.advance()
-        left -= contest.market_size
-      }
+      while left > stop_at and not contest.is_finished() { left -= contest.advance() }
     }
   }
 }
@@ -44,19 +40,20 @@ pub fn Contest.upper_bound(self) -> Int { @main.upper_bound() }
 
 fn Contest.is_finished(self) -> Bool { @main.is_finished() and @costs.size == @main.best.size }
 
-// Does a little more of an unfinished contest.
-fn Contest.advance(edit self) {
+// Does a little more of an unfinished contest, and returns about how many steps it took.
+fn Contest.advance(edit self) -> Int {
   if not @main.is_finished() { return @main.advance(@market) }
 
   winner = @market.offers[@main.best[@costs.size]]
   edit rerun = @rerun else {
     @rerun = @main.without_team(@market, winner.team)
-    return
+    return @market.size()
   }
 
   if not rerun.is_finished() { return rerun.advance(@market) }
   @costs.push(cost_to_others(winner.value, @main, rerun))
   @rerun = none
+  1
 }
 
 // What the others get without the winner, less what they get beside it.

@@ -15,7 +15,7 @@ pub type Inverse {
   replacements: List<Replacement> = [],
 
   // How many numbers it holds, which is about what it costs to solve with it.
-  pub readonly size: Int = 0,
+  pub readonly size: Size = 0,
 }
 
 pub fn Inverse.identity() -> Inverse { Inverse {} }

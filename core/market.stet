@@ -72,6 +72,8 @@ pub fn Market.sort_by_promise(edit self) {
   })
 }
 
+pub fn indexes_below(count: Size) -> List<Size> { List.filled_by(count, index => index) }
+
 pub fn Offer.fits(self, left: [Int]) -> Bool { @needs.all(need => need.amount <= left[need.good]) }
 
 pub fn Offer.take_from(self, edit left: List<Int>) {

@@ -4,7 +4,9 @@
 // offers by their indexes in the market, and every call has to be given the market that it started
 // with.
 
-import ./market { Market }
+import ./bound { Appraisal }
+import ./market { Market, indexes_below }
+import ./relaxation { Relaxation }
 
 type Status = open | accepted | rejected
 
@@ -24,6 +26,10 @@ pub type Search {
   accepted_value: Int = 0,
   ceiling: Int,
 
+  // The branch's open offers, while the relaxation is finding their prices.
+  pricing: List<Size>? = none,
+  relaxation: Relaxation,
+
   pending: List<Branch> = [],
 }
 
@@ -33,9 +39,10 @@ pub fn Search.new(market: Market) -> Search {
     statuses: List.filled(market.offers.size, Status.open),
     left: market.supply,
     ceiling: market.offers.sum(offer => offer.value),
+    relaxation: Relaxation(market),
   }
 
-  search.complete_greedily(market, List.filled_by(market.offers.size, index => index))
+  search.complete_greedily(market, indexes_below(market.offers.size))
   search
 }
 
@@ -55,6 +62,7 @@ pub fn Search.without_team(self, market: Market, team: Size) -> Search {
     }),
     left: market.supply,
     ceiling: @best_value,
+    relaxation: @relaxation,
   }
 }
 
@@ -71,20 +79,73 @@ pub fn Search.upper_bound(self) -> Int {
   bound
 }
 
-pub fn Search.advance(edit self, market: Market) {
-  if @ceiling > @best_value { @explore(market) } else { @backtrack(market) }
+// Does one small piece of the search, and returns about how many steps it took.
+pub fn Search.advance(edit self, market: Market) -> Int {
+  claim result > 0
+
+  if @ceiling <= @best_value {
+    @backtrack(market)
+  } else if @pricing is none {
+    open = @open_offers(market)
+    @relaxation.restrict(open, @left)
+    @pricing = open
+  } else if not (@looks_promising() and @relaxation.improve()) and @pricing.take() is some(open) {
+    @settle(market, open)
+  }
+
+  1 + market.offers.size + @relaxation.pivot_steps()
 }
 
-// Bounds the current branch, and splits it unless that rules it out.
-fn Search.explore(edit self, market: Market) {
-  open = @open_offers(market)
-  @complete_greedily(market, open)
-  @ceiling = min(@ceiling, @accepted_value + open.sum(offer => market.offers[offer].value))
+// Once this is false, the prices so far should be enough to rule the branch out.
+fn Search.looks_promising(self) -> Bool { @relaxation.value() > F64(@best_value - @accepted_value) }
+
+// Bounds the current branch by its prices, and splits it unless that rules it out.
+fn Search.settle(edit self, market: Market, open: [Size]) {
+  favored = open
+    .filter(offer => @relaxation.fraction(offer) > 0.0)
+    .sorted_by(offer => -@relaxation.fraction(offer))
+  @complete_greedily(
+    market,
+    favored + open.filter(offer => not (@relaxation.fraction(offer) > 0.0)),
+  )
+
+  appraisal = bound.appraise(market.offers, open, @left, @relaxation.prices())
+  most = min(appraisal.total / appraisal.scale, i128(open.sum(offer => market.offers[offer].value)))
+  @ceiling = min(@ceiling, @accepted_value + Int(most))
   if @ceiling <= @best_value { return }
 
-  offer = open[0]
-  @pending.push(Branch { depth: @decisions.size, offer, ceiling: @ceiling })
-  @accept(market, offer)
+  if not @decide_forced(market, open, appraisal) {
+    @ceiling = @best_value
+  } else if @offer_to_split_on(market, open) is some(offer) {
+    @pending.push(Branch { depth: @decisions.size, offer, ceiling: @ceiling })
+    @accept(market, offer)
+  }
+}
+
+// Rejecting an offer with a surplus takes that much off the bound, and so does accepting one with a
+// deficit. Where that would leave too little to beat the best, this makes the other choice. Returns
+// false if the offers that have to be accepted don't fit together.
+fn Search.decide_forced(edit self, market: Market, open: [Size], appraisal: Appraisal) -> Bool {
+  slack = appraisal.total - appraisal.scale * (@best_value - @accepted_value + 1)
+  for at, offer in open {
+    if appraisal.surpluses[at] < -slack {
+      @reject(offer)
+    } else if appraisal.surpluses[at] > slack {
+      if not market.offers[offer].fits(@left) { return false }
+      @accept(market, offer)
+    }
+  }
+
+  true
+}
+
+// The offer with the most value in doubt, of those that can still be accepted.
+fn Search.offer_to_split_on(self, market: Market, open: [Size]) -> Size? {
+  undecided = open.filter(offer => @statuses[offer] is :open and market.offers[offer].fits(@left))
+  undecided.max_by(offer => {
+    fraction = @relaxation.fraction(offer)
+    F64(market.offers[offer].value) * fraction * (1.0 - fraction)
+  })
 }
 
 // Rejects the open offers that no longer fit, and returns the others.
