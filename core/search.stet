@@ -5,14 +5,15 @@
 // with.
 
 import ./bound { Appraisal }
+import ./history { History, Split }
 import ./market { Market, indexes_below }
 import ./relaxation { Relaxation }
 
 type Status = open | accepted | rejected
 
 // A branch that's still to be searched. It shares the first `depth` decisions with the current one,
-// and then rejects `offer`.
-data Branch { depth: Size, offer: Size, ceiling: Int }
+// and then rejects the offer that the current one accepted.
+data Branch { depth: Size, split: Split, ceiling: Int }
 
 pub type Search {
   // The most valuable selection so far.
@@ -30,6 +31,10 @@ pub type Search {
   pricing: List<Size>? = none,
   relaxation: Relaxation,
 
+  // The split that made this branch, until its effect has been recorded.
+  split: Split? = none,
+  history: History,
+
   pending: List<Branch> = [],
 }
 
@@ -40,6 +45,7 @@ pub fn Search.new(market: Market) -> Search {
     left: market.supply,
     ceiling: market.offers.sum(offer => offer.value),
     relaxation: Relaxation(market),
+    history: History(market.offers.size),
   }
 
   search.complete_greedily(market, indexes_below(market.offers.size))
@@ -63,6 +69,7 @@ pub fn Search.without_team(self, market: Market, team: Size) -> Search {
     left: market.supply,
     ceiling: @best_value,
     relaxation: @relaxation,
+    history: @history,
   }
 }
 
@@ -101,6 +108,9 @@ fn Search.looks_promising(self) -> Bool { @relaxation.value() > F64(@best_value 
 
 // Bounds the current branch by its prices, and splits it unless that rules it out.
 fn Search.settle(edit self, market: Market, open: [Size]) {
+  estimate = F64(@accepted_value) + @relaxation.value()
+  if @split.take() is some(split) { @history.record(split, estimate) }
+
   favored = open
     .filter(offer => @relaxation.fraction(offer) > 0.0)
     .sorted_by(offer => -@relaxation.fraction(offer))
@@ -117,7 +127,20 @@ fn Search.settle(edit self, market: Market, open: [Size]) {
   if not @decide_forced(market, open, appraisal) {
     @ceiling = @best_value
   } else if @offer_to_split_on(market, open) is some(offer) {
-    @pending.push(Branch { depth: @decisions.size, offer, ceiling: @ceiling })
+    split = Split {
+      offer,
+      is_accepted: true,
+      fraction: @relaxation.fraction(offer),
+      bound: estimate,
+    }
+
+    @pending.push(Branch {
+      depth: @decisions.size,
+      split: Split { ..split, is_accepted: false },
+      ceiling: @ceiling,
+    })
+
+    @split = split
     @accept(market, offer)
   }
 }
@@ -139,13 +162,10 @@ fn Search.decide_forced(edit self, market: Market, open: [Size], appraisal: Appr
   true
 }
 
-// The offer with the most value in doubt, of those that can still be accepted.
+// Returns none if no open offer can still be accepted.
 fn Search.offer_to_split_on(self, market: Market, open: [Size]) -> Size? {
   undecided = open.filter(offer => @statuses[offer] is :open and market.offers[offer].fits(@left))
-  undecided.max_by(offer => {
-    fraction = @relaxation.fraction(offer)
-    F64(market.offers[offer].value) * fraction * (1.0 - fraction)
-  })
+  undecided.max_by(offer => @history.score(offer, @relaxation.fraction(offer)))
 }
 
 // Rejects the open offers that no longer fit, and returns the others.
@@ -188,7 +208,8 @@ fn Search.backtrack(edit self, market: Market) {
     @statuses[index] = :open
   }
 
-  @reject(branch.offer)
+  @reject(branch.split.offer)
+  @split = branch.split
   @ceiling = branch.ceiling
 }
 
