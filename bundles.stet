@@ -7,6 +7,7 @@ import ./core/contest { Contest }
 import ./core/groups
 import ./core/market { Market }
 import ./core/outcome { Verdict }
+import ./core/rounding
 
 pub type Good = auction.Good
 pub type Bid = auction.Bid
@@ -38,7 +39,9 @@ pub fn pick(goods: [Good], bids: [Bid], step_limit: StepLimit = no_limit) -> Out
   claim if succeeds { result.value == result.winners.sum(winner => winner.value) }
 
   auction.validate(goods, bids)
-  var contests = groups.split(Market.of(goods, bids)).map(group => Contest(group))
+  var market = Market.of(goods, bids)
+  rounding.add_implied_goods(edit market)
+  var contests = groups.split(market).map(group => Contest(group))
   contest.run_all(edit contests, step_limit)
 
   var verdicts = List.filled(bids.size, Verdict.lost)

@@ -1,0 +1,25 @@
+import ./market { Offer }
+
+fn with_implied_goods(supply: Int, amounts: [Int]) -> Market {
+  offers = amounts.map(amount => Offer {
+    position: 0,
+    value: 1,
+    team: 0,
+    needs: [Need { good: 0, amount }],
+  })
+
+  var whole = Market { supply: [supply], offers }
+  add_implied_goods(edit whole)
+  whole
+}
+
+test "five make only two pairs, and a single one isn't counted" {
+  whole = with_implied_goods(5, [2, 2, 2, 1])
+  expect whole.supply == [5, 2]
+  expect whole.offers.map(offer => offer.needs.get(1)?.amount) == [1, 1, 1, none]
+}
+
+test "nothing is added for an amount that divides the supply, or that few ask for" {
+  expect with_implied_goods(6, [2, 3, 2]).supply == [6]
+  expect with_implied_goods(5, [1, 1, 1, 1, 1, 1, 2]).supply == [5]
+}
