@@ -34,6 +34,9 @@ pub fn run_all(edit contests: List<Contest>, step_limit: Int) {
       while left > stop_at and not contest.is_finished() { left -= contest.advance() }
     }
   }
+
+  // Prices that were only partly worked out still give a far better bound than none.
+  for edit contest in contests { contest.wind_up() }
 }
 
 pub fn Contest.upper_bound(self) -> Int { @main.upper_bound() }
@@ -54,6 +57,10 @@ fn Contest.advance(edit self) -> Int {
   @costs.push(cost_to_others(winner.value, @main, rerun))
   @rerun = none
   1
+}
+
+fn Contest.wind_up(edit self) {
+  if not @main.is_finished() { @main.settle(@market) }
 }
 
 // What the others get without the winner, less what they get beside it.

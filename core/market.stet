@@ -62,6 +62,8 @@ fn needs_of(bid: Bid, good_numbers: Map<Text, Size>, supply: [Int]) -> List<Need
 // The steps that it takes to look through the whole market once.
 pub fn Market.size(self) -> Int { @supply.size + @offers.sum(offer => 1 + offer.needs.size) }
 
+pub fn Market.value_of(self, offers: [Size]) -> Int { offers.sum(offer => @offers[offer].value) }
+
 // Puts first the offers that a greedy choice should try first, which are those that give the most
 // value for their share of the goods. The square root keeps a large bundle from ranking too low.
 pub fn Market.sort_by_promise(edit self) {

@@ -102,6 +102,17 @@ pub fn Relaxation.prices(self) -> List<F64> {
 // How much of an open offer is accepted.
 pub fn Relaxation.fraction(self, offer: Size) -> F64 { @variables[@supply.size + offer].level }
 
+// Orders the open offers by how much of them is accepted. Equals keep their order.
+pub fn Relaxation.favorites_first(self, open: [Size]) -> List<Size> {
+  var favored = List<Size>(), others = List<Size>()
+  for offer in open {
+    if @fraction(offer) > 0.0 { favored.push(offer) } else { others.push(offer) }
+  }
+
+  favored.sort_by(offer => -@fraction(offer))
+  favored + others
+}
+
 // About what the open offers can add. It falls toward the answer with each pivot.
 pub fn Relaxation.value(self) -> F64 {
   var sum = 0.0

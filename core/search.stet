@@ -1,30 +1,25 @@
-// A depth-first branch and bound for the most valuable offers that fit together.
+// A branch and bound for the most valuable offers that fit together.
 //
-// The search keeps its own stack, so it can stop at any point and its depth has no limit. It names
-// offers by their indexes in the market, and every call has to be given the market that it started
-// with.
+// The search works in small pieces and doesn't recurse, so it can stop at any point and its depth
+// has no limit. It names offers by their indexes, and every call has to be given the same market.
 
+import ./agenda { Agenda }
 import ./bound { Appraisal }
+import ./choices { Choices }
 import ./history { History, Split }
 import ./market { Market, indexes_below }
 import ./relaxation { Relaxation }
 
-type Status = open | accepted | rejected
-
-// A branch that's still to be searched. It shares the first `depth` decisions with the current one,
-// and then rejects the offer that the current one accepted.
-data Branch { depth: Size, split: Split, ceiling: Int }
+// This many decisions take 64 MB. A search that needs more goes on depth first.
+const default_room = 1 << 23
 
 pub type Search {
   // The most valuable selection so far.
   pub readonly best: List<Size> = [],
   pub readonly best_value: Int = 0,
 
-  // The current branch. No selection in it is worth more than its ceiling.
-  statuses: List<Status>,
-  decisions: List<Size> = [],
-  left: List<Int>,
-  accepted_value: Int = 0,
+  // The current branch, which has no selection that beats both the best and its ceiling.
+  choices: Choices,
   ceiling: Int,
 
   // The branch's open offers, while the relaxation is finding their prices.
@@ -35,17 +30,17 @@ pub type Search {
   split: Split? = none,
   history: History,
 
-  pending: List<Branch> = [],
+  agenda: Agenda,
 }
 
 // Starts from a greedy selection, so that there's an answer however soon the search stops.
-pub fn Search.new(market: Market) -> Search {
+pub fn Search.new(market: Market, room: Size = default_room) -> Search {
   var search = Search {
-    statuses: List.filled(market.offers.size, Status.open),
-    left: market.supply,
-    ceiling: market.offers.sum(offer => offer.value),
+    choices: Choices(market),
+    ceiling: market.value_of(indexes_below(market.offers.size)),
     relaxation: Relaxation(market),
     history: History(market.offers.size),
+    agenda: Agenda(room),
   }
 
   search.complete_greedily(market, indexes_below(market.offers.size))
@@ -57,91 +52,83 @@ pub fn Search.new(market: Market) -> Search {
 pub fn Search.without_team(self, market: Market, team: Size) -> Search {
   proved require @is_finished()
 
+  var choices = Choices(market)
+  for index, offer in market.offers {
+    if offer.team == team { choices.decide(market, index, is_accepted: false) }
+  }
+
   best = @best.filter(offer => market.offers[offer].team != team)
   Search {
-    best_value: best.sum(offer => market.offers[offer].value),
+    best_value: market.value_of(best),
     best,
-    statuses: market.offers.map(offer => if offer.team == team {
-      Status.rejected
-    } else {
-      Status.open
-    }),
-    left: market.supply,
+    choices,
     ceiling: @best_value,
     relaxation: @relaxation,
     history: @history,
+    agenda: @agenda,
   }
 }
 
 // Whether every branch has been searched or ruled out, so that `best` can't be beaten.
-pub fn Search.is_finished(self) -> Bool { @ceiling <= @best_value and @pending.is_empty() }
+pub fn Search.is_finished(self) -> Bool { @ceiling <= @best_value and @agenda.is_empty() }
 
 // No selection is worth more than this.
-pub fn Search.upper_bound(self) -> Int {
-  claim result >= @best_value
-  claim if @is_finished() { result == @best_value }
-
-  var bound = max(@best_value, @ceiling)
-  for branch in @pending { bound = max(bound, branch.ceiling) }
-  bound
-}
+pub fn Search.upper_bound(self) -> Int { max(@best_value, max(@ceiling, @agenda.ceiling())) }
 
 // Does one small piece of the search, and returns about how many steps it took.
 pub fn Search.advance(edit self, market: Market) -> Int {
-  claim result > 0
-
   if @ceiling <= @best_value {
-    @backtrack(market)
+    @resume_another_branch(market)
   } else if @pricing is none {
-    open = @open_offers(market)
-    @relaxation.restrict(open, @left)
+    open = @choices.open_offers(market)
+    @relaxation.restrict(open, @choices.left)
     @pricing = open
-  } else if not (@looks_promising() and @relaxation.improve()) and @pricing.take() is some(open) {
-    @settle(market, open)
+  } else if not (@looks_promising() and @relaxation.improve()) {
+    @settle(market)
   }
 
   1 + market.offers.size + @relaxation.pivot_steps()
 }
 
-// Once this is false, the prices so far should be enough to rule the branch out.
-fn Search.looks_promising(self) -> Bool { @relaxation.value() > F64(@best_value - @accepted_value) }
+// Once this is false, the prices so far should be enough to rule the branch out. It takes a whole 1
+// to beat the best, and the rest is a margin for rounding errors.
+fn Search.looks_promising(self) -> Bool {
+  @relaxation.value() > F64(@best_value - @choices.value) + 0.9
+}
 
-// Bounds the current branch by its prices, and splits it unless that rules it out.
-fn Search.settle(edit self, market: Market, open: [Size]) {
-  estimate = F64(@accepted_value) + @relaxation.value()
+// If the current branch is being priced, this bounds it by the prices so far, and splits it unless
+// that rules it out.
+pub fn Search.settle(edit self, market: Market) {
+  open = @pricing.take() else return
+  estimate = F64(@choices.value) + @relaxation.value()
   if @split.take() is some(split) { @history.record(split, estimate) }
+  @complete_greedily(market, @relaxation.favorites_first(open))
 
-  favored = open
-    .filter(offer => @relaxation.fraction(offer) > 0.0)
-    .sorted_by(offer => -@relaxation.fraction(offer))
-  @complete_greedily(
-    market,
-    favored + open.filter(offer => not (@relaxation.fraction(offer) > 0.0)),
-  )
-
-  appraisal = bound.appraise(market.offers, open, @left, @relaxation.prices())
-  most = min(appraisal.total / appraisal.scale, i128(open.sum(offer => market.offers[offer].value)))
-  @ceiling = min(@ceiling, @accepted_value + Int(most))
+  appraisal = bound.appraise(market.offers, open, @choices.left, @relaxation.prices())
+  most = min(appraisal.total / appraisal.scale, i128(market.value_of(open)))
+  @ceiling = min(@ceiling, @choices.value + Int(most))
   if @ceiling <= @best_value { return }
 
-  if not @decide_forced(market, open, appraisal) {
+  if @decide_forced(market, open, appraisal) {
+    @split_branch(market, open, estimate)
+  } else {
     @ceiling = @best_value
-  } else if @offer_to_split_on(market, open) is some(offer) {
-    split = Split {
-      offer,
-      is_accepted: true,
-      fraction: @relaxation.fraction(offer),
-      bound: estimate,
-    }
+  }
+}
 
-    @pending.push(Branch {
-      depth: @decisions.size,
-      split: Split { ..split, is_accepted: false },
-      ceiling: @ceiling,
-    })
+// Adds each candidate that fits to the accepted offers, and keeps the result if it's the best yet.
+fn Search.complete_greedily(edit self, market: Market, candidates: [Size]) {
+  var left = copy @choices.left, added = List<Size>()
+  for offer in candidates {
+    if not market.offers[offer].fits(left) { continue }
+    market.offers[offer].take_from(edit left)
+    added.push(offer)
+  }
 
-    @split = split
-    @accept(market, offer)
+  value = @choices.value + market.value_of(added)
+  if value > @best_value {
+    @best = @choices.accepted() + added
+    @best_value = value
   }
 }
 
@@ -149,78 +136,38 @@ fn Search.settle(edit self, market: Market, open: [Size]) {
 // deficit. Where that would leave too little to beat the best, this makes the other choice. Returns
 // false if the offers that have to be accepted don't fit together.
 fn Search.decide_forced(edit self, market: Market, open: [Size], appraisal: Appraisal) -> Bool {
-  slack = appraisal.total - appraisal.scale * (@best_value - @accepted_value + 1)
+  slack = appraisal.total - appraisal.scale * (@best_value - @choices.value + 1)
   for at, offer in open {
-    if appraisal.surpluses[at] < -slack {
-      @reject(offer)
-    } else if appraisal.surpluses[at] > slack {
-      if not market.offers[offer].fits(@left) { return false }
-      @accept(market, offer)
-    }
+    if appraisal.surpluses[at].abs() <= slack { continue }
+    is_accepted = appraisal.surpluses[at] > 0
+    if is_accepted and not @choices.can_accept(market, offer) { return false }
+    @choices.decide(market, offer, is_accepted)
   }
 
   true
 }
 
-// Returns none if no open offer can still be accepted.
-fn Search.offer_to_split_on(self, market: Market, open: [Size]) -> Size? {
-  undecided = open.filter(offer => @statuses[offer] is :open and market.offers[offer].fits(@left))
-  undecided.max_by(offer => @history.score(offer, @relaxation.fraction(offer)))
+// Accepts one offer, and puts off the branch that rejects it. Does nothing if none can be accepted.
+fn Search.split_branch(edit self, market: Market, open: [Size], estimate: F64) {
+  candidates = open.filter(offer => @choices.can_accept(market, offer))
+  offer = candidates.max_by(each => @history.score(each, @relaxation.fraction(each))) else return
+  split = Split { offer, is_accepted: true, fraction: @relaxation.fraction(offer), bound: estimate }
+  @agenda.put_off(@choices.decisions.size, Split { ..split, is_accepted: false }, @ceiling)
+  @follow(market, split)
 }
 
-// Rejects the open offers that no longer fit, and returns the others.
-fn Search.open_offers(edit self, market: Market) -> List<Size> {
-  var open = List<Size>()
-  for index, offer in market.offers {
-    if @statuses[index] is not :open { continue }
-    if offer.fits(@left) { open.push(index) } else { @reject(index) }
+fn Search.resume_another_branch(edit self, market: Market) {
+  branch = @agenda.next(@choices.decisions, @best_value) else return
+  @choices.undo_to(market, branch.depth)
+  for decision in branch.replay {
+    @choices.decide(market, decision.offer, decision.is_accepted)
   }
 
-  open
-}
-
-// Adds each candidate that fits to the accepted offers, and keeps the result if it's the best yet.
-fn Search.complete_greedily(edit self, market: Market, candidates: [Size]) {
-  var left = copy @left, added = List<Size>(), value = @accepted_value
-  for index in candidates {
-    offer = market.offers[index]
-    if not offer.fits(left) { continue }
-    offer.take_from(edit left)
-    added.push(index)
-    value += offer.value
-  }
-
-  if value > @best_value {
-    @best = @decisions.filter(offer => @statuses[offer] is :accepted) + added
-    @best_value = value
-  }
-}
-
-// Moves to the latest pending branch, if there is one.
-fn Search.backtrack(edit self, market: Market) {
-  branch = @pending.pop() else return
-  for index in @decisions.split_off(branch.depth) {
-    if @statuses[index] is :accepted {
-      market.offers[index].give_back(edit @left)
-      @accepted_value -= market.offers[index].value
-    }
-
-    @statuses[index] = :open
-  }
-
-  @reject(branch.split.offer)
-  @split = branch.split
+  @follow(market, branch.split)
   @ceiling = branch.ceiling
 }
 
-fn Search.accept(edit self, market: Market, offer: Size) {
-  @statuses[offer] = :accepted
-  @decisions.push(offer)
-  market.offers[offer].take_from(edit @left)
-  @accepted_value += market.offers[offer].value
-}
-
-fn Search.reject(edit self, offer: Size) {
-  @statuses[offer] = :rejected
-  @decisions.push(offer)
+fn Search.follow(edit self, market: Market, split: Split) {
+  @choices.decide(market, split.offer, split.is_accepted)
+  @split = split
 }

@@ -1,0 +1,35 @@
+const path: List<Decision> = List.filled_by(3, i => Decision { offer: u32(i), is_accepted: true })
+
+// Has a branch at each depth from 0, with these ceilings.
+fn agenda_of(room: Size, ceilings: [Int]) -> Agenda {
+  var agenda = Agenda(room)
+  for depth, ceiling in ceilings {
+    agenda.put_off(
+      depth,
+      Split { offer: depth, is_accepted: false, fraction: 0.5, bound: 0.0 },
+      ceiling,
+    )
+  }
+
+  agenda
+}
+
+test "with room, the highest branch is next, and it carries its own decisions" {
+  var agenda = agenda_of(100, [7, 9, 8])
+  branch = try agenda.next(path, 0)
+  expect branch.ceiling == 9 and branch.depth == 0 and branch.replay == path[..1]
+  expect agenda.ceiling() == 8
+}
+
+test "without room, the latest branch is next" {
+  var agenda = agenda_of(0, [7, 9, 8])
+  branch = try agenda.next(path, 0)
+  expect branch.ceiling == 8 and branch.depth == 2 and branch.replay.is_empty()
+  expect agenda.ceiling() == 9
+}
+
+test "whatever the room, each branch that could beat the best is resumed once" {
+  var agenda = agenda_of(each(0..8), [7, 9, 8, 10]), resumed = List<Int>()
+  while agenda.next(path, 7) is some(branch) { resumed.push(branch.ceiling) }
+  expect resumed.sorted() == [8, 9, 10] and agenda.is_empty()
+}

@@ -1,0 +1,25 @@
+import random
+import ./market { Need, Offer }
+
+fn crowded_market(seed: Int) -> Market {
+  var rng = random.new(seed)
+  offers = List.filled_by(30, position => {
+    needs = rng.sample(indexes_below(8), 3).map(good => Need { good, amount: rng.between(1, 3) })
+    Offer { position, value: rng.between(50, 100), team: position, needs }
+  })
+
+  Market { supply: List.filled(8, 7), offers }
+}
+
+fn finished(market: Market, room: Size) -> Search {
+  var search = Search(market, room)
+  while not search.is_finished() { _ = search.advance(market) }
+  search
+}
+
+test "the answer is the same when the agenda runs out of room" {
+  market = crowded_market(each(0..10))
+  search = finished(market, each(0, 60))
+  expect search.best_value == finished(market, default_room).best_value
+  expect search.best_value == market.value_of(search.best)
+}
