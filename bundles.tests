@@ -107,3 +107,14 @@ test "a hard group doesn't keep an easy one from getting its costs" {
   expect picked.winners.filter(winner => winner.cost_to_others is not none)
     == [Winner { position: 201, name: "high", value: 3, cost_to_others: 2 }]
 }
+
+// Any 14 of these fit. Half of one more would too, and no search could try all the ties to see that
+// it's no use, unless it notices that every total is a multiple of the bids' value.
+test "a ring of equal bids is settled at once, whatever their value" {
+  value = each(1, 100, 1 << 57)
+  goods = List.filled_by(29, i => Good { name: "g{i}", quantity: 1 })
+  bids = List.filled_by(58, i => bid("b{i}", value, ["g{i % 29}", "g{(i + 1) % 29}"]))
+  picked = pick(goods, bids, step_limit: 1_000_000)
+  expect picked.is_best() and picked.value == 14 * value
+  expect costs(picked).all(cost => cost == value)
+}

@@ -64,6 +64,13 @@ pub fn Market.size(self) -> Int { @supply.size + @offers.sum(offer => 1 + offer.
 
 pub fn Market.value_of(self, offers: [Size]) -> Int { offers.sum(offer => @offers[offer].value) }
 
+// The largest number that divides the value of every selection.
+pub fn Market.grain(self) -> Int {
+  var grain = 0
+  for offer in @offers { grain = grain.gcd(offer.value) }
+  max(grain, 1)
+}
+
 // Puts first the offers that a greedy choice should try first, which are those that give the most
 // value for their share of the goods. The square root keeps a large bundle from ranking too low.
 pub fn Market.sort_by_promise(edit self) {

@@ -18,6 +18,9 @@ pub type Search {
   pub readonly best: List<Size> = [],
   pub readonly best_value: Int = 0,
 
+  // Every value is a multiple of this, so it takes at least this much more to beat the best.
+  grain: Int,
+
   // The current branch, which has no selection that beats both the best and its ceiling.
   choices: Choices,
   ceiling: Int,
@@ -36,6 +39,7 @@ pub type Search {
 // Starts from a greedy selection, so that there's an answer however soon the search stops.
 pub fn Search.new(market: Market, room: Size = default_room) -> Search {
   var search = Search {
+    grain: market.grain(),
     choices: Choices(market),
     ceiling: market.value_of(indexes_below(market.offers.size)),
     relaxation: Relaxation(market),
@@ -61,6 +65,7 @@ pub fn Search.without_team(self, market: Market, team: Size) -> Search {
   Search {
     best_value: market.value_of(best),
     best,
+    grain: @grain,
     choices,
     ceiling: @best_value,
     relaxation: @relaxation,
@@ -90,10 +95,10 @@ pub fn Search.advance(edit self, market: Market) -> Int {
   1 + market.offers.size + @relaxation.pivot_steps()
 }
 
-// Once this is false, the prices so far should be enough to rule the branch out. It takes a whole 1
-// to beat the best, and the rest is a margin for rounding errors.
+// Once this is false, the prices so far should be enough to rule the branch out. The last tenth of
+// a grain is a margin for rounding errors.
 fn Search.looks_promising(self) -> Bool {
-  @relaxation.value() > F64(@best_value - @choices.value) + 0.9
+  @relaxation.value() > F64(@best_value - @choices.value) + 0.9 * F64(@grain)
 }
 
 // If the current branch is being priced, this bounds it by the prices so far, and splits it unless
@@ -106,7 +111,7 @@ pub fn Search.settle(edit self, market: Market) {
 
   appraisal = bound.appraise(market.offers, open, @choices.left, @relaxation.prices())
   most = min(appraisal.total / appraisal.scale, i128(market.value_of(open)))
-  @ceiling = min(@ceiling, @choices.value + Int(most))
+  @ceiling = min(@ceiling, @choices.value + Int(most) / @grain * @grain)
   if @ceiling <= @best_value { return }
 
   if @decide_forced(market, open, appraisal) {
@@ -136,7 +141,7 @@ fn Search.complete_greedily(edit self, market: Market, candidates: [Size]) {
 // deficit. Where that would leave too little to beat the best, this makes the other choice. Returns
 // false if the offers that have to be accepted don't fit together.
 fn Search.decide_forced(edit self, market: Market, open: [Size], appraisal: Appraisal) -> Bool {
-  slack = appraisal.total - appraisal.scale * (@best_value - @choices.value + 1)
+  slack = appraisal.total - appraisal.scale * (@best_value - @choices.value + @grain)
   for at, offer in open {
     if appraisal.surpluses[at].abs() <= slack { continue }
     is_accepted = appraisal.surpluses[at] > 0
