@@ -91,3 +91,21 @@ test "wherever the steps run out, what's reported is true" {
     outcome = bundles.pick(goods, bids, step_limit)
   }
 }
+
+// Floating point can't tell the small numbers here from nothing, so its prices are poor.
+test "huge and tiny numbers in one auction agree with the model" {
+  var rng = random.new(each(0..500))
+  goods =
+    List.filled_by(3, i => Good { name: "g{i}", quantity: (1 << rng.below(63)) + rng.below(4) })
+  bids = List.filled_by(10, i => {
+    bundle =
+      rng.sample(goods, 2).map(good => (good.name, tiny_or_near(edit rng, good.quantity / 2)))
+    Bid { name: "b{i}", value: tiny_or_near(edit rng, 1 << 59), bundle }
+  })
+
+  expect_agreement(goods, bids)
+}
+
+fn tiny_or_near(edit rng: random.Rng, large: Int) -> Int {
+  rng.below(4) + if rng.chance(0.5) { large } else { 0 }
+}
