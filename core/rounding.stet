@@ -34,6 +34,7 @@ pub fn add_implied_goods(edit whole: Market) {
 // that many beyond its whole lots. This is known as mixed-integer rounding.
 fn rounded(amount: Int, lot: Int, spare: Int) -> Int {
   require amount >= 0, 0 <= spare < lot
+  claim result == in_lots(amount, lot, spare)
 
   amount / lot * (lot - spare) + max(amount % lot - spare, 0)
 }
@@ -42,9 +43,26 @@ fn rounded(amount: Int, lot: Int, spare: Int) -> Int {
 // never rules out a selection.
 pub proof fn rounding_keeps_fit(amounts: [Int], supply: Int, lot: Int, spare: Int) {
   require 0 <= spare < lot, every amount in amounts { amount >= 0 }, amounts.sum() <= supply
-  claim amounts.sum(amount => rounded(amount, lot, spare)) <= rounded(supply, lot, spare)
+  claim amounts.sum(amount => in_lots(amount, lot, spare)) <= in_lots(supply, lot, spare)
 
   if amounts.last() is some(last) {
-    rounding_keeps_fit(amounts[..amounts.size - 1], supply - last, lot, spare)
+    rest = amounts[..amounts.size - 1]
+    rounding_keeps_fit(rest, supply - last, lot, spare)
+    parts_round_lower(supply - last, last, lot, spare)
   }
+}
+
+proof fn parts_round_lower(a: Int, b: Int, lot: Int, spare: Int) {
+  require a >= 0, b >= 0, 0 <= spare < lot
+  claim in_lots(a, lot, spare) + in_lots(b, lot, spare) <= in_lots(a + b, lot, spare)
+
+  if a % lot + b % lot < lot {
+    prove (a + b) / lot == a / lot + b / lot and (a + b) % lot == a % lot + b % lot
+  } else {
+    prove (a + b) / lot == a / lot + b / lot + 1 and (a + b) % lot == a % lot + b % lot - lot
+  }
+}
+
+spec fn in_lots(amount: Int, lot: Int, spare: Int) -> Int {
+  if lot <= 0 { 0 } else { amount / lot * (lot - spare) + max(amount % lot - spare, 0) }
 }
