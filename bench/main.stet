@@ -3,7 +3,7 @@
 import bundles { Bid, Good }
 import random
 
-const step_limit = 5_000_000_000
+const step_limit = 2_000_000_000
 
 data Auction { goods: List<Good>, bids: List<Bid> }
 
@@ -74,6 +74,12 @@ fn pairs(count: Int) -> Auction {
   Auction { goods: goods_of(1, () => count / 2 * 2 + 1), bids }
 }
 
+// Identical bids, of which half can win.
+fn queue(count: Int) -> Auction {
+  bids = List.filled_by(count, i => Bid { name: "b{i}", value: 10, bundle: [("g0", 1)] })
+  Auction { goods: goods_of(1, () => count / 2), bids }
+}
+
 fn time(name: Str, auction: Auction) {
   wanted = Env.args()
   if not wanted.is_empty() and not wanted.any(word => name.starts_with(word)) { return }
@@ -96,10 +102,14 @@ fn main() {
   time("bookings", bookings(168, 1000))
   time("bookings", bookings(1000, 5000))
   time("pools", pools(1, 2000))
+  time("pools", pools(1, 200_000))
   time("pools", pools(3, 200))
   time("triples", singles(50, 200, 3, 1, 1000))
   time("triples", singles(100, 500, 3, 1, 1000))
   time("ties", singles(60, 300, 3, 100, 100))
+  time("matching", singles(400, 2000, 2, 1, 1))
+  time("queue", queue(5000))
+  time("tangle", singles(100_000, 1_000_000, 3, 1, 1000))
   time("pairs", pairs(100))
   time("unrelated", singles(200_000, 1_000_000, 1, 1, 1000))
 }
