@@ -15,3 +15,15 @@
 4. When the winners are called the best, no other selection is worth more.
 5. A cost to others is given only when all the searches behind it finished, and then it's exact.
 6. A cost to others is never negative, and never more than the winner's bid.
+
+## Other rules that a user would notice
+- A bid whose value is 0 never wins, even if its goods are spare.
+- A bid for more of a good than exists just loses. It isn't an error.
+- An empty bundle is allowed, so a team can put a value on doing without.
+- Names and labels are compared exactly, so "Lens" isn't "lens".
+- The searches behind a cost are those of the winner's own group. So a cost can be given while an
+  unrelated group is unfinished and `is_best()` is false.
+- Unfinished groups share the steps equally. A group's costs are worked out one at a time, once its
+  winners are settled.
+- The step limit is tested between pieces of work, so it can be passed by one piece. Reading the
+  input and making a first greedy selection aren't counted, so a limit of 0 still gives winners.
