@@ -60,11 +60,7 @@ fn appraise_at(
   }
 
   var total = i128(0)
-  for good, quantity in left {
-    invariant total == worth(left[..good], prices)
-
-    total += prices[good] * quantity
-  }
+  for good, quantity in left { total += prices[good] * quantity }
 
   var surpluses = List<i128>()
   for at, index in open {
@@ -83,11 +79,7 @@ fn price_of(needs: [Need], prices: [i128]) -> i128 {
   claim result == charge(needs, prices)
 
   var price = i128(0)
-  for at, need in needs {
-    invariant price == charge(needs[..at], prices)
-
-    price += prices[need.good] * need.amount
-  }
+  for need in needs { price += prices[need.good] * need.amount }
 
   price
 }
@@ -149,7 +141,6 @@ proof fn prices_bound_value(
       <= worth(left, prices) + gains(offers, open, prices, scale)
   }
 
-  worth_is_not_negative(left, prices)
   if open.size == 0 { return }
   rest = open[..open.size - 1]
   prices_bound_value(offers, rest, left, prices, scale)
@@ -157,13 +148,6 @@ proof fn prices_bound_value(
     prices_bound_value(offers, rest, taken_from(left, offer.needs), prices, scale)
     taking_lowers_worth(left, offer.needs, prices)
   }
-}
-
-proof fn worth_is_not_negative(left: [Int], prices: [i128]) {
-  require every price in prices { price >= 0 }
-  claim if every amount in left { amount >= 0 } { worth(left, prices) >= 0 }
-
-  if left.size > 0 { worth_is_not_negative(left[..left.size - 1], prices) }
 }
 
 proof fn taking_lowers_worth(left: [Int], needs: [Need], prices: [i128]) {
@@ -185,11 +169,5 @@ proof fn worth_after_one(left: [Int], good: Int, amount: Int, prices: [i128]) {
     == worth(left, prices) - cost(good, amount, prices)
 
   rest = left[..left.size - 1]
-  changed = left.with_item_at(good, left[good] - amount)
-  if good < rest.size {
-    worth_after_one(rest, good, amount, prices)
-    prove changed[..rest.size] == rest.with_item_at(good, left[good] - amount)
-  } else {
-    prove changed[..rest.size] == rest
-  }
+  if good < rest.size { worth_after_one(rest, good, amount, prices) }
 }

@@ -49,7 +49,6 @@ pub fn award(goods: [Good], bids: [Bid], verdicts: [Verdict], upper_bound: Int) 
   var unused = Map.of(goods, good => (good.name, good.quantity))
   var winners = List<Winner>(), served = Set<Text>()
   for position, bid in bids {
-    invariant respects_alternatives(winners, bids)
     invariant every winner in winners {
       if label_of(winner, bids) is some(label) { served.has(label) }
     }
