@@ -2,16 +2,36 @@
 
 import bundles { Bid, Good }
 import random
+import ./model
 
-// Checks the value and every cost against `best_value`, which solves the auction another way.
+// Checks the value and every cost against `best_value`, which solves the auction another way. Then
+// it checks what's reported when the steps run out, from none at all up to enough for everything.
 fn expect_agreement(goods: [Good], bids: [Bid], best_value: fn([Bid]) -> Int) {
-  outcome = bundles.pick(goods, bids)
-  expect outcome.is_best() and outcome.value == best_value(bids)
-  for winner in outcome.winners {
+  best = best_value(bids)
+  unlimited = bundles.pick(goods, bids)
+  expect unlimited.is_best() and unlimited.value == best
+  for winner in unlimited.winners {
     label = bids[winner.position].one_of
     others = bids.filter(bid => bid.name != winner.name and (label is none or bid.one_of != label))
-    expect winner.cost_to_others == best_value(others) - (outcome.value - winner.value)
+    expect winner.cost_to_others == best_value(others) - (best - winner.value)
   }
+
+  var step_limit = 0, outcome = bundles.pick(goods, bids, 0)
+  var stopped_in_search = false, stopped_in_costs = false
+  while outcome != unlimited {
+    won = outcome.winners.map(winner => bids[winner.position])
+    expect model.can_all_win(goods, won) and outcome.value == won.sum(bid => bid.value)
+    expect 0 < outcome.value <= best <= outcome.upper_bound
+    costed = outcome.winners.filter(winner => winner.cost_to_others is not none)
+    expect costed.all(winner => unlimited.winners.has(winner))
+
+    stopped_in_search = stopped_in_search or not outcome.is_best()
+    stopped_in_costs = stopped_in_costs or 0 < costed.size < won.size
+    step_limit += 500 + step_limit / 2
+    outcome = bundles.pick(goods, bids, step_limit)
+  }
+
+  expect stopped_in_search and stopped_in_costs
 }
 
 // Fills in a table of the best value for each amount of two goods, a team at a time. Each bundle
@@ -76,4 +96,27 @@ test "bids for runs of hours share one machine" {
   })
 
   expect_agreement(goods, bids, some_bids => best_by_hours(some_bids, 100))
+}
+
+// Each site has two pools of its own, so there's a group for each, and they finish at different
+// times. A cost from a finished site has to be exact while the others are still being searched.
+test "teams at four sites of different sizes share the steps" {
+  var rng = random.new(each(0..4)), goods = List<Good>(), bids = List<Bid>()
+  for site in 0..4 {
+    goods.push(Good { name: "cores {site}", quantity: 17 })
+    goods.push(Good { name: "memory {site}", quantity: 13 })
+    for i in 0..6 + 12 * site {
+      (cores, memory) = (rng.between(1, 8), rng.between(1, 6))
+      bids.push(Bid {
+        name: "b{site}.{i}",
+        value: (cores + memory) * rng.between(8, 12) + rng.below(5),
+        bundle: [("cores {site}", cores), ("memory {site}", memory)],
+        one_of: "t{site}.{i / 3}",
+      })
+    }
+  }
+
+  expect_agreement(goods, bids, some_bids => {
+    some_bids.chunks_by(bid => bid.bundle[0].0).map(site => best_by_table(site, 17, 13)).sum()
+  })
 }

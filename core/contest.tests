@@ -1,0 +1,72 @@
+import random
+import ./market { Need, Offer, indexes_below }
+
+// Twelve teams have two alternatives each, and share five goods. Values follow the bundles' sizes,
+// which makes for close contests and so for many branches.
+fn crowded_market(seed: Int) -> Market {
+  var rng = random.new(seed)
+  offers = List.filled_by(24, position => {
+    team = position / 2
+    needs = rng.sample(indexes_below(5), 3).map(good => Need { good, amount: rng.between(1, 4) })
+    value = 20 * needs.sum(need => need.amount) + rng.below(15)
+    Offer { position, value, team, needs: needs + [Need { good: 5 + team, amount: 1 }] }
+  })
+
+  Market { supply: List.filled(5, 9) + List.filled(12, 1), offers }
+}
+
+// Tries every selection of the offers.
+fn most_from(offers: [Offer], edit left: List<Int>) -> Int {
+  var most = 0
+  for at, offer in offers {
+    if offer.needs.any(need => need.amount > left[need.good]) { continue }
+    for need in offer.needs { left[need.good] -= need.amount }
+    most = max(most, offer.value + most_from(offers[at + 1..], edit left))
+    for need in offer.needs { left[need.good] += need.amount }
+  }
+
+  most
+}
+
+fn most_without(market: Market, team: Size?) -> Int {
+  var left = copy market.supply
+  most_from(market.offers.filter(offer => offer.team != team), edit left)
+}
+
+fn expect_true_bounds(search: Search, market: Market, most: Int) {
+  expect search.best_value <= most <= search.upper_bound()
+  expect search.best_value == search.best.sum(offer => market.offers[offer].value)
+  for good, quantity in market.supply {
+    needs = search.best.flat_map(offer => market.offers[offer].needs)
+    expect needs.filter(need => need.good == good).sum(need => need.amount) <= quantity
+  }
+}
+
+// With no room the search is depth first, and with a little it goes back and forth between orders.
+test "whatever the agenda's room, the bounds are true at every step and the costs are exact" {
+  market = crowded_market(each(0..12))
+  var contest = Contest { main: Search(market, room: each(0, 8, 30, 120, 1_000_000)), market }
+  most = most_without(market, none)
+  while not contest.main.is_finished() {
+    expect_true_bounds(contest.main, market, most)
+    var stopped = copy contest
+    stopped.wind_up()
+    expect_true_bounds(stopped.main, market, most)
+    expect stopped.costs.is_empty()
+    _ = contest.advance()
+  }
+
+  expect contest.main.best_value == most and contest.upper_bound() == most
+  for at, index in copy contest.main.best {
+    winner = market.offers[index]
+    most_for_others = most_without(market, winner.team)
+    while contest.costs.size == at {
+      if contest.rerun is some(rerun) { expect_true_bounds(rerun, market, most_for_others) }
+      _ = contest.advance()
+    }
+
+    expect contest.costs[at] == most_for_others - (most - winner.value)
+  }
+
+  expect contest.is_finished()
+}
