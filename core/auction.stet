@@ -85,10 +85,14 @@ pub spec fn are_valid_bids(bids: [Bid], goods: [Good]) -> Bool {
     and bids.sum(bid => bid.value) <= Int.max_value()
 }
 
-spec fn is_valid_bundle(bundle: [(Text, Int)], goods: [Good]) -> Bool {
+pub spec fn is_valid_bundle(bundle: [(Text, Int)], goods: [Good]) -> Bool {
   every line in bundle { has_good(goods, line.0) and line.1 >= 0 }
 }
 
 spec fn has_good(goods: [Good], name: Text) -> Bool {
   any good in goods { good.name == name }
+}
+
+pub spec fn amount_of(bundle: [(Text, Int)], good: Text) -> Int {
+  bundle.sum(line => if line.0 == good { line.1 } else { 0 })
 }

@@ -1,7 +1,11 @@
 // The auction in the form that's searched. Goods are numbered, and each set of alternatives is one
 // more good, of which there's only one.
 
-import ./auction { Bid, Good }
+part proofs/market
+
+import ./auction { Bid, Good, amount_of }
+import ./selection { Selection, amount_at, are_one_team, value_at }
+import ./sums
 
 pub data Need { good: Size, amount: Int }
 
@@ -22,15 +26,31 @@ pub data Market { supply: List<Int>, offers: List<Offer> }
 
 data AlternativeSet { good: Size, team: Size }
 
-// The goods and bids have to be valid.
 pub fn Market.of(goods: [Good], bids: [Bid]) -> Market {
+  proved require auction.are_valid_goods(goods) and auction.are_valid_bids(bids, goods)
+  claim result.is_valid() and result.stands_for(goods, bids)
+
   var supply = goods.map(good => good.quantity), good_numbers = Map<Text, Size>()
-  for number, good in goods { good_numbers[good.name] = number }
+  for number, good in goods {
+    invariant every i in 0..number { good_numbers.get(goods[i].name) == i }
+
+    good_numbers[good.name] = number
+  }
 
   var offers = List<Offer>(), sets = Map<Text, AlternativeSet>()
   for position, bid in bids {
+    invariant supplies(supply, goods) and numbers_sets(sets, goods, bids, supply.size)
+    invariant every offer in offers {
+      offer.position < position
+        and offer.is_valid(supply.size)
+        and restates(offer, goods, bids, sets)
+    }
+
+    invariant have_distinct_positions(offers)
+    invariant every at in 0..position { has_position(offers, at) or is_hopeless(bids[at], goods) }
+
     if bid.value == 0 { continue }
-    var needs = needs_of(bid, good_numbers, supply) else continue
+    var needs = needs_of(bid, goods, good_numbers) else continue
     var team = position
     if bid.one_of is some(label) {
       set = sets.get_or_insert(label, AlternativeSet { good: supply.size, team })
@@ -42,21 +62,45 @@ pub fn Market.of(goods: [Good], bids: [Bid]) -> Market {
     offers.push(Offer { position, value: bid.value, team, needs })
   }
 
-  Market { supply, offers }
+  market = Market { supply, offers }
+  proof restating_keeps_selections(market, goods, bids, sets)
+  market
 }
 
 // Returns none if the bid asks for more of some good than exists.
-fn needs_of(bid: Bid, good_numbers: Map<Text, Size>, supply: [Int]) -> List<Need>? {
+fn needs_of(bid: Bid, goods: [Good], good_numbers: Map<Text, Size>) -> List<Need>? {
+  proved require auction.are_valid_goods(goods) and auction.is_valid_bundle(bid.bundle, goods)
+  proved require every number, good in goods { good_numbers.get(good.name) == number }
+  claim if result is none { is_hopeless(bid, goods) }
+  claim if result is some(needs) {
+    are_valid_needs(needs, goods.size) and every number, good in goods {
+      amount_in(needs, number) == amount_of(bid.bundle, good.name)
+    }
+  }
+
   var amounts = Map<Size, Int>()
-  for (name, amount) in bid.bundle {
+  for line, (name, amount) in bid.bundle {
+    invariant every good, total in amounts { good < goods.size and total > 0 }
+    invariant every number, good in goods {
+      (amounts.get(number) else 0) == amount_of(bid.bundle[..line], good.name)
+    }
+
     if amount == 0 { continue }
     good = good_numbers[name]
     edit total = amounts.get_or_insert(good, 0)
-    if amount > supply[good] - total { return none }
+    if amount > goods[good].quantity - total { return none }
     total += amount
   }
 
-  amounts.map((good, amount) => Need { good, amount })
+  needs = amounts.map((good, amount) => Need { good, amount })
+  prove are_valid_needs(needs, goods.size)
+  prove every number in 0..goods.size {
+    amount_in(needs, number) == (amounts.get(number) else 0)
+  } by {
+    amount_is_listed(needs, goods.size, number)
+  }
+
+  needs
 }
 
 // The steps that it takes to look through the whole market once.
@@ -91,4 +135,77 @@ pub fn Offer.take_from(self, edit left: List<Int>) {
 
 pub fn Offer.give_back(self, edit left: List<Int>) {
   for need in @needs { left[need.good] += need.amount }
+}
+
+pub spec fn Market.is_valid(self) -> Bool {
+  (every quantity in @supply { quantity >= 0 })
+    and (every offer in @offers { offer.is_valid(@supply.size) })
+    and have_distinct_positions(@offers)
+}
+
+pub spec fn Offer.is_valid(self, good_count: Int) -> Bool {
+  @value > 0 and are_valid_needs(@needs, good_count)
+}
+
+pub spec fn are_valid_needs(needs: [Need], good_count: Int) -> Bool {
+  (every need in needs { need.good < good_count and need.amount > 0 })
+    and every i in 0..needs.size {
+      every j in 0..i { needs[j].good != needs[i].good }
+    }
+}
+
+pub spec fn have_distinct_positions(offers: [Offer]) -> Bool {
+  every i in 0..offers.size {
+    every j in 0..i { offers[j].position != offers[i].position }
+  }
+}
+
+pub spec fn has_position(offers: [Offer], position: Int) -> Bool {
+  any offer in offers { offer.position == position }
+}
+
+pub spec fn amount_in(needs: [Need], good: Int) -> Int {
+  needs.sum(need => if need.good == good { need.amount } else { 0 })
+}
+
+// A selection names offers by their bids' positions, so it means the same in every market that's
+// made from one auction. It may name bids that aren't in this one, and they count for nothing.
+pub spec fn value_in(offers: [Offer], selection: Selection) -> Int {
+  offers.sum(offer => if selection.has(offer.position) { offer.value } else { 0 })
+}
+
+pub spec fn demand_in(offers: [Offer], selection: Selection, good: Int) -> Int {
+  offers.sum(offer => if selection.has(offer.position) { amount_in(offer.needs, good) } else { 0 })
+}
+
+pub spec fn Market.allows(self, selection: Selection) -> Bool {
+  every good in 0..@supply.size { demand_in(@offers, selection, good) <= @supply[good] }
+}
+
+// The market has the auction's selections and no others, with the same values and teams.
+pub spec fn Market.stands_for(self, goods: [Good], bids: [Bid]) -> Bool {
+  are_from(@offers, bids)
+    and (every selection: Selection {
+      if selection.can_win(goods, bids) {
+        @allows(selection) and value_in(@offers, selection) == selection.value(bids)
+      }
+    })
+    and every selection: Selection {
+      if @allows(selection) and is_among(selection, @offers) { selection.can_win(goods, bids) }
+    }
+}
+
+pub spec fn are_from(offers: [Offer], bids: [Bid]) -> Bool {
+  (every offer in offers {
+    offer.position < bids.size and offer.value == bids[offer.position].value
+  })
+    and every a in offers {
+      every b in offers {
+        (a.team == b.team) == are_one_team(bids, a.position, b.position)
+      }
+    }
+}
+
+pub spec fn is_among(selection: Selection, offers: [Offer]) -> Bool {
+  every position in selection.positions { has_position(offers, position) }
 }

@@ -1,7 +1,7 @@
 // Hands out the goods to the bids that were chosen. This works from the caller's own goods and
 // bids and takes nothing on trust from the search, so a bug there can't overcommit anything.
 
-import ./auction { Bid, Good }
+import ./auction { Bid, Good, amount_of }
 
 pub data Winner {
   // Where the bid is in the list of bids, counting from 0.
@@ -133,8 +133,4 @@ spec fn granted(winners: [Winner], bids: [Bid], good: Text) -> Int {
   } else {
     0
   })
-}
-
-spec fn amount_of(bundle: [(Text, Int)], good: Text) -> Int {
-  bundle.sum(line => if line.0 == good { line.1 } else { 0 })
 }

@@ -1,0 +1,249 @@
+// Why a market has the same selections as its auction.
+
+part of market
+
+// Leaving this bid out lowers the value of no selection that can win.
+spec fn is_hopeless(bid: Bid, goods: [Good]) -> Bool {
+  bid.value == 0 or any good in goods { amount_of(bid.bundle, good.name) > good.quantity }
+}
+
+// The caller's goods come first, and then there's one of each other.
+spec fn supplies(supply: [Int], goods: [Good]) -> Bool {
+  supply.size >= goods.size and every good in 0..supply.size {
+    supply[good] == if good < goods.size { goods[good].quantity } else { 1 }
+  }
+}
+
+// Each set has a good of its own, and is named for one of its bids.
+spec fn numbers_sets(
+  sets: Map<Text, AlternativeSet>,
+  goods: [Good],
+  bids: [Bid],
+  good_count: Int,
+) -> Bool {
+  (every label, set in sets {
+    goods.size <= set.good < good_count and set.team < bids.size and bids[set.team].one_of == label
+  })
+    and every label, set in sets {
+      every other_label, other in sets { set.good != other.good or label == other_label }
+    }
+}
+
+// The offer needs its bid's bundle, and its set's good if it has one, and nothing else.
+spec fn restates(
+  offer: Offer,
+  goods: [Good],
+  bids: [Bid],
+  sets: Map<Text, AlternativeSet>,
+) -> Bool {
+  bid = bids.get(offer.position) else return false
+  offer.value == bid.value
+    and (every number, good in goods {
+      amount_in(offer.needs, number) == amount_of(bid.bundle, good.name)
+    })
+    and match bid.one_of {
+      none => offer.team == offer.position and every need in offer.needs { need.good < goods.size }
+      some(label) => sets.get(label) is some(set)
+        and offer.team == set.team
+        and amount_in(offer.needs, set.good) == 1
+        and every need in offer.needs { need.good < goods.size or need.good == set.good }
+    }
+}
+
+spec fn Market.restates(self, goods: [Good], bids: [Bid], sets: Map<Text, AlternativeSet>) -> Bool {
+  auction.are_valid_bids(bids, goods)
+    and @is_valid()
+    and supplies(@supply, goods)
+    and numbers_sets(sets, goods, bids, @supply.size)
+    and (every offer in @offers { restates(offer, goods, bids, sets) })
+    and every at, bid in bids { has_position(@offers, at) or is_hopeless(bid, goods) }
+}
+
+proof fn restating_keeps_selections(
+  market: Market,
+  goods: [Good],
+  bids: [Bid],
+  sets: Map<Text, AlternativeSet>,
+) {
+  require market.restates(goods, bids, sets)
+  claim market.stands_for(goods, bids)
+
+  prove are_from(market.offers, bids)
+  prove every selection: Selection {
+    if selection.can_win(goods, bids) {
+      market.allows(selection) and value_in(market.offers, selection) == selection.value(bids)
+    }
+  } by {
+    allows_winners(market, goods, bids, sets, selection)
+  }
+
+  prove every selection: Selection {
+    if market.allows(selection) and is_among(selection, market.offers) {
+      selection.can_win(goods, bids)
+    }
+  } by {
+    allows_only_winners(market, goods, bids, sets, selection)
+  }
+}
+
+proof fn allows_winners(
+  market: Market,
+  goods: [Good],
+  bids: [Bid],
+  sets: Map<Text, AlternativeSet>,
+  selection: Selection,
+) {
+  require market.restates(goods, bids, sets), selection.can_win(goods, bids)
+  claim market.allows(selection) and value_in(market.offers, selection) == selection.value(bids)
+
+  offers = market.offers
+  prove every at, bid in bids {
+    if selection.has(at) and is_hopeless(bid, goods) { bid.value == 0 }
+  } by {
+    prove every good in goods { amount_of(bid.bundle, good.name) <= good.quantity } by {
+      amounts_are_not_negative(goods, bids, good.name)
+      sums.term_within_sum(range_list(0, bids.size), at, each => if selection.has(each) {
+        amount_at(bids, each, good.name)
+      } else {
+        0
+      })
+    }
+  }
+
+  values_agree(offers, bids, selection)
+  prove every good in 0..goods.size {
+    demand_in(offers, selection, good) <= market.supply[good]
+  } by {
+    amounts_are_not_negative(goods, bids, goods[good].name)
+    demands_agree(offers, bids, selection, good, goods[good].name)
+  }
+
+  prove every good in goods.size..market.supply.size {
+    demand_in(offers, selection, good) <= 1
+  } by {
+    prove every offer in offers {
+      amount_in(offer.needs, good) == if set_good(offer, bids, sets) == good { 1 } else { 0 }
+    } by {
+      amount_is_listed(offer.needs, market.supply.size, good)
+    }
+
+    sums.lone_term(
+      offers,
+      offer => if selection.has(offer.position) { amount_in(offer.needs, good) } else { 0 },
+      1,
+    )
+  }
+}
+
+spec fn set_good(offer: Offer, bids: [Bid], sets: Map<Text, AlternativeSet>) -> Int {
+  label = bids.get(offer.position)?.one_of else return -1
+  set = sets.get(label) else return -1
+  set.good
+}
+
+proof fn allows_only_winners(
+  market: Market,
+  goods: [Good],
+  bids: [Bid],
+  sets: Map<Text, AlternativeSet>,
+  selection: Selection,
+) {
+  require market.restates(goods, bids, sets),
+    market.allows(selection),
+    is_among(selection, market.offers)
+  claim selection.can_win(goods, bids)
+
+  offers = market.offers
+  prove every number, good in goods { selection.demand(bids, good.name) <= good.quantity } by {
+    amounts_are_not_negative(goods, bids, good.name)
+    demands_agree(offers, bids, selection, number, good.name)
+  }
+
+  prove every i, a in offers {
+    every j, b in offers {
+      if selection.has(a.position)
+          and selection.has(b.position)
+          and are_one_team(bids, a.position, b.position) {
+        i == j
+      }
+    }
+  } by {
+    good = set_good(a, bids, sets)
+    prove every offer in offers { amount_in(offer.needs, good) >= 0 }
+    sums.terms_within_sum(offers, i, j, offer => if selection.has(offer.position) {
+      amount_in(offer.needs, good)
+    } else {
+      0
+    })
+  }
+}
+
+proof fn amounts_are_not_negative(goods: [Good], bids: [Bid], good: Text) {
+  require auction.are_valid_bids(bids, goods)
+  claim every at in 0..bids.size { amount_at(bids, at, good) >= 0 }
+}
+
+pub proof fn values_agree(offers: [Offer], bids: [Bid], selection: Selection) {
+  require have_distinct_positions(offers)
+  require every offer in offers {
+    offer.position < bids.size and offer.value == bids[offer.position].value
+  }
+
+  require every at, bid in bids {
+    if selection.has(at) { has_position(offers, at) or bid.value == 0 }
+  }
+
+  claim value_in(offers, selection) == selection.value(bids)
+
+  sums.sum_by_key(
+    offers,
+    offer => offer.position,
+    bids.size,
+    offer => if selection.has(offer.position) { offer.value } else { 0 },
+    at => if selection.has(at) { value_at(bids, at) } else { 0 },
+  )
+}
+
+proof fn demands_agree(
+  offers: [Offer],
+  bids: [Bid],
+  selection: Selection,
+  number: Int,
+  name: Text,
+) {
+  require have_distinct_positions(offers),
+    every at in 0..bids.size { amount_at(bids, at, name) >= 0 }
+  require every offer in offers {
+    offer.position < bids.size
+      and amount_in(offer.needs, number) == amount_at(bids, offer.position, name)
+  }
+
+  claim demand_in(offers, selection, number) <= selection.demand(bids, name)
+  claim if is_among(selection, offers) {
+    demand_in(offers, selection, number) == selection.demand(bids, name)
+  }
+
+  sums.sum_by_key(
+    offers,
+    offer => offer.position,
+    bids.size,
+    offer => if selection.has(offer.position) { amount_in(offer.needs, number) } else { 0 },
+    at => if selection.has(at) and has_position(offers, at) {
+      amount_at(bids, at, name)
+    } else {
+      0
+    },
+  )
+}
+
+// No good appears twice, so its total is the one amount that's listed, or else 0.
+pub proof fn amount_is_listed(needs: [Need], good_count: Int, good: Int) {
+  require are_valid_needs(needs, good_count)
+  claim every need in needs {
+    if need.good == good { amount_in(needs, good) == need.amount }
+  }
+
+  claim amount_in(needs, good) == 0 or any need in needs { need.good == good }
+
+  if needs.size > 0 { amount_is_listed(needs[..needs.size - 1], good_count, good) }
+}
