@@ -209,3 +209,21 @@ pub spec fn are_from(offers: [Offer], bids: [Bid]) -> Bool {
 pub spec fn is_among(selection: Selection, offers: [Offer]) -> Bool {
   every position in selection.positions { has_position(offers, position) }
 }
+
+// The two markets have the same selections, with the same values.
+pub spec fn Market.is_like(self, other: Market) -> Bool {
+  are_among(@offers, other.offers) and every selection: Selection {
+    @allows(selection) == other.allows(selection)
+      and value_in(@offers, selection) == value_in(other.offers, selection)
+  }
+}
+
+pub spec fn are_among(offers: [Offer], others: [Offer]) -> Bool {
+  every offer in offers {
+    any other in others { offer.is_same_bid(other) }
+  }
+}
+
+pub spec fn Offer.is_same_bid(self, other: Offer) -> Bool {
+  @position == other.position and @value == other.value and @team == other.team
+}

@@ -1,33 +1,104 @@
 // Adds limits that whole bids obey anyway, but that parts of bids don't. For example, five lenses
 // make only two pairs. Each limit is one more good, so it gets a price and tightens the bound.
 
-import ./market { Market, Need }
+part proofs/rounding
+
+import ./market { Market, Need, Offer, amount_in, demand_in, value_in }
+import ./selection { Selection }
 
 // An amount gets a limit of its own if at least one in this many requests for the good asks for it.
 // That keeps the market from growing by more than the same factor.
 const common_among = 6
 
-pub fn add_implied_goods(edit whole: Market) {
-  var requests = List.filled(whole.supply.size, List<(Size, Int)>())
-  for index, offer in whole.offers {
-    for need in offer.needs { requests[need.good].push((index, need.amount)) }
-  }
+// An offer's index, and how much of some good it needs.
+type Request = (Size, Int)
 
-  for good, wanted in requests {
-    supply = whole.supply[good]
+pub fn add_implied_goods(edit whole: Market) {
+  proved require whole.is_valid()
+  claim whole.is_valid() and whole.is_like(old whole)
+
+  for good, wanted in requests_by_good(whole) {
+    invariant whole.is_valid() and extends(whole, old whole) and allow_the_same(whole, old whole)
+
     var counts = Map<Int, Int>()
     for (_, amount) in wanted { counts.increment(amount) }
 
     for lot, count in counts {
-      if supply % lot == 0 or count * common_among < wanted.size { continue }
-      for (index, amount) in wanted {
-        need = Need { good: whole.supply.size, amount: rounded(amount, lot, supply % lot) }
-        if need.amount > 0 { whole.offers[index].needs.push(need) }
-      }
+      invariant whole.is_valid() and extends(whole, old whole) and allow_the_same(whole, old whole)
 
-      whole.supply.push(rounded(supply, lot, supply % lot))
+      if whole.supply[good] % lot == 0 or count * common_among < wanted.size { continue }
+      add_lots(edit whole, good, wanted, lot)
     }
   }
+
+  proof extending_keeps_values(whole, old whole)
+}
+
+fn requests_by_good(whole: Market) -> List<List<Request>> {
+  proved require whole.is_valid()
+  claim result.size == whole.supply.size
+  claim every good, wanted in result { are_requests(wanted, whole.offers, good) }
+
+  var requests = List.filled(whole.supply.size, List<Request>())
+  for index, offer in whole.offers {
+    invariant requests.size == whole.supply.size
+    invariant every good, wanted in requests { are_requests(wanted, whole.offers[..index], good) }
+
+    spec before = requests
+    for at, need in offer.needs {
+      invariant requests.size == whole.supply.size
+      invariant every good, wanted in requests {
+        if any i in 0..at { offer.needs[i].good == good } {
+          wanted == before[good] + [(index, amount_in(offer.needs, good))]
+        } else {
+          wanted == before[good]
+        }
+      }
+
+      proof market.amount_is_listed(offer.needs, whole.supply.size, need.good)
+      requests[need.good].push((index, need.amount))
+    }
+
+    prove every good, wanted in requests {
+      are_requests(wanted, whole.offers[..index + 1], good)
+    } by {
+      market.amount_is_listed(offer.needs, whole.supply.size, good)
+    }
+  }
+
+  requests
+}
+
+// Adds one good, which is another one counted in lots.
+fn add_lots(edit whole: Market, good: Size, wanted: [Request], lot: Int) {
+  proved require whole.is_valid() and good < whole.supply.size
+  proved require are_requests(wanted, whole.offers, good)
+  claim whole.is_valid() and extends(whole, old whole) and allow_the_same(whole, old whole)
+
+  supply = whole.supply[good]
+  spare = supply % lot
+  implied = whole.supply.size
+  spec before = whole
+  for at, (index, amount) in wanted {
+    invariant whole.supply == before.supply and whole.offers.size == before.offers.size
+    invariant every i, offer in whole.offers {
+      if any j in 0..at { wanted[j].0 == i } {
+        has_lots(offer, before.offers[i], good, implied, lot, spare)
+      } else {
+        offer == before.offers[i]
+      }
+    }
+
+    need = Need { good: implied, amount: rounded(amount, lot, spare) }
+    if need.amount > 0 { whole.offers[index].needs.push(need) }
+  }
+
+  whole.supply.push(rounded(supply, lot, spare))
+  prove every i, offer in whole.offers {
+    has_lots(offer, before.offers[i], good, implied, lot, spare)
+  }
+
+  proof lots_keep_selections(whole, before, good, lot, spare)
 }
 
 // Measures an amount in lots, without counting the first `spare` units of each, since a supply has
@@ -37,32 +108,4 @@ fn rounded(amount: Int, lot: Int, spare: Int) -> Int {
   claim result == in_lots(amount, lot, spare)
 
   amount / lot * (lot - spare) + max(amount % lot - spare, 0)
-}
-
-// Amounts that fit in a supply still fit once they and the supply are rounded, so an implied good
-// never rules out a selection.
-pub proof fn rounding_keeps_fit(amounts: [Int], supply: Int, lot: Int, spare: Int) {
-  require 0 <= spare < lot, every amount in amounts { amount >= 0 }, amounts.sum() <= supply
-  claim amounts.sum(amount => in_lots(amount, lot, spare)) <= in_lots(supply, lot, spare)
-
-  if amounts.last() is some(last) {
-    rest = amounts[..amounts.size - 1]
-    rounding_keeps_fit(rest, supply - last, lot, spare)
-    parts_round_lower(supply - last, last, lot, spare)
-  }
-}
-
-proof fn parts_round_lower(a: Int, b: Int, lot: Int, spare: Int) {
-  require a >= 0, b >= 0, 0 <= spare < lot
-  claim in_lots(a, lot, spare) + in_lots(b, lot, spare) <= in_lots(a + b, lot, spare)
-
-  if a % lot + b % lot < lot {
-    prove (a + b) / lot == a / lot + b / lot and (a + b) % lot == a % lot + b % lot
-  } else {
-    prove (a + b) / lot == a / lot + b / lot + 1 and (a + b) % lot == a % lot + b % lot - lot
-  }
-}
-
-spec fn in_lots(amount: Int, lot: Int, spare: Int) -> Int {
-  if lot <= 0 { 0 } else { amount / lot * (lot - spare) + max(amount % lot - spare, 0) }
 }
