@@ -1,37 +1,69 @@
 // Splits a market into groups of offers that can't affect each other.
 
+part proofs/groups
+
 import graph { UnionFind }
-import ./market { Market, Need, Offer }
+import ./market { Market, Need, Offer, amount_in, demand_in, indexes_below, value_in }
+import ./selection { Selection }
+import ./sums
 
 // Returns a market for each group, which has only the goods that its offers compete for. The
 // offers keep their order.
 pub fn split(whole: Market) -> List<Market> {
+  proved require whole.is_valid()
+  claim are_parts_of(result, whole)
+
   scarce = scarce_goods(whole)
-  var groups = List<Market>(), group_numbers = Map<Size, Size>(), good_numbers = Map<Size, Size>()
-  for index, label in group_labels(whole, scarce) {
-    number = group_numbers.get_or_insert(label, groups.size)
-    if number == groups.size { groups.push(Market { supply: [], offers: [] }) }
-    edit group = groups[number]
-
-    var needs = List<Need>()
-    for need in whole.offers[index].needs {
-      if not scarce[need.good] { continue }
-      good = good_numbers.get_or_insert(need.good, group.supply.size)
-      if good == group.supply.size { group.supply.push(whole.supply[need.good]) }
-      needs.push(Need { good, amount: need.amount })
-    }
-
-    group.offers.push(Offer { ..whole.offers[index], needs })
-  }
-
+  labels = group_labels(whole, scarce)
+  members = indexes_below(whole.offers.size).group_by(index => labels[index])
+  prove divides(members, whole.offers.size, labels)
+  groups = members.map((_, indexes) => group_of(whole, indexes, scarce))
+  proof groups_are_parts(groups, whole, scarce, labels, members)
   groups
+}
+
+// No bid is in two groups. A selection fits in the whole market exactly when it fits in each group,
+// and is worth the sum of what it's worth in each.
+pub spec fn are_parts_of(groups: [Market], whole: Market) -> Bool {
+  (every group in groups {
+    group.is_valid() and market.are_among(group.offers, whole.offers)
+  })
+    and (every i, group in groups {
+      every j, other in groups {
+        i == j
+          or every offer in group.offers { not market.has_position(other.offers, offer.position) }
+      }
+    })
+    and every selection: Selection {
+      whole.allows(selection) == (every group in groups { group.allows(selection) })
+        and value_in(whole.offers, selection)
+          == groups.sum(group => value_in(group.offers, selection))
+    }
 }
 
 // A good of which there's enough for everyone ties no offers together.
 fn scarce_goods(whole: Market) -> List<Bool> {
+  claim result.size == whole.supply.size
+  claim every good, is_scarce in result {
+    is_scarce == (total_demand(whole.offers, good) > whole.supply[good])
+  }
+
   var spare = whole.supply.map(quantity => i128(quantity))
-  for offer in whole.offers {
-    for need in offer.needs { spare[need.good] -= need.amount }
+  for index, offer in whole.offers {
+    invariant spare.size == whole.supply.size
+    invariant every good, left in spare {
+      left == whole.supply[good] - total_demand(whole.offers[..index], good)
+    }
+
+    spec before = spare
+    for at, need in offer.needs {
+      invariant spare.size == whole.supply.size
+      invariant every good, left in spare {
+        left == before[good] - amount_in(offer.needs[..at], good)
+      }
+
+      spare[need.good] -= need.amount
+    }
   }
 
   spare.map(quantity => quantity < 0)
@@ -39,9 +71,24 @@ fn scarce_goods(whole: Market) -> List<Bool> {
 
 // Two offers get the same label if a chain of scarce goods links them.
 fn group_labels(whole: Market, scarce: [Bool]) -> List<Size> {
+  claim result.size == whole.offers.size
+  claim keeps_rivals_together(result, whole.offers, scarce)
+
   var links = UnionFind.new(), first_users = Map<Size, Size>()
   for index, offer in whole.offers {
-    for need in offer.needs {
+    invariant every _, first in first_users { first <= index }
+    invariant every i in 0..index {
+      is_linked(i, whole.offers[i].needs, scarce, first_users, links)
+    }
+
+    for at, need in offer.needs {
+      invariant every _, first in first_users { first <= index }
+      invariant every i in 0..index {
+        is_linked(i, whole.offers[i].needs, scarce, first_users, links)
+      }
+
+      invariant is_linked(index, offer.needs[..at], scarce, first_users, links)
+
       if scarce[need.good] {
         _ = links.union(index, first_users.get_or_insert(need.good, index))
       }
@@ -49,4 +96,31 @@ fn group_labels(whole: Market, scarce: [Bool]) -> List<Size> {
   }
 
   links.labels(whole.offers.size)
+}
+
+// The market of just these offers, in which their scarce goods are numbered afresh.
+fn group_of(whole: Market, indexes: [Size], scarce: [Bool]) -> Market {
+  proved require can_be_group(whole, indexes, scarce)
+  claim is_group_of(result, whole, indexes, scarce)
+
+  var goods = Map<Size, Size>(), offers = List<Offer>()
+  for at, index in indexes {
+    invariant offers.size == at and copies(offers, whole, indexes, goods, scarce)
+
+    offer = whole.offers[index]
+    var needs = List<Need>()
+    for line, need in offer.needs {
+      invariant copies(offers, whole, indexes, goods, scarce)
+      invariant renumbers(needs, offer.needs[..line], goods, scarce)
+
+      if not scarce[need.good] { continue }
+      needs.push(Need { good: goods.get_or_insert(need.good, goods.size), amount: need.amount })
+    }
+
+    offers.push(Offer { ..offer, needs })
+  }
+
+  group = Market { supply: goods.map((good, _) => whole.supply[good]), offers }
+  proof renumbering_keeps_fit(group, whole, indexes, scarce, goods)
+  group
 }
