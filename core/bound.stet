@@ -5,7 +5,11 @@
 // That holds for any prices that aren't negative. They can therefore be estimated in floating
 // point, where an error only loosens the bound, while the bound itself is worked out exactly.
 
-import ./market { Need, Offer }
+part proofs/bound
+
+import ./market { Need, Offer, amount_in, demand_from, is_selected, value_from }
+import ./selection { Selection }
+import ./sums
 
 // Amounts are scaled so that all the offers' values come to at most this, and no good is priced so
 // that what's left of it comes to more. An i128 then has room to add up 2^36 goods.
@@ -25,10 +29,7 @@ pub data Appraisal {
 // those offers has to fit by itself in what's left.
 pub fn appraise(offers: [Offer], open: [Size], left: [Int], estimates: [F64]) -> Appraisal {
   require estimates.size == left.size
-  claim result.scale > 0
-  claim if every amount in left { amount >= 0 } {
-    most_value(offers, open, left) * result.scale <= result.total
-  }
+  claim result.bounds(offers, open, left)
 
   // A power of two keeps a price such as 2.5 exact.
   scale = full_scale >> open.sum(offer => offers[offer].value).bit_width()
@@ -54,25 +55,24 @@ fn appraise_at(
   scale: i128,
 ) -> Appraisal {
   proved require prices.size == left.size, every price in prices { price >= 0 }, scale > 0
-  claim result.scale == scale
-  claim if every amount in left { amount >= 0 } {
-    most_value(offers, open, left) * scale <= result.total
-  }
+  claim result.bounds(offers, open, left)
 
   var total = i128(0)
   for good, quantity in left { total += prices[good] * quantity }
 
   var surpluses = List<i128>()
   for at, index in open {
-    invariant total == worth(left, prices) + gains(offers, open[..at], prices, scale)
+    invariant total == worth(left, prices) + surpluses.sum(surplus => max(surplus, 0))
+    invariant are_surpluses(surpluses, offers, open[..at], prices, scale)
 
     surplus = scale * offers[index].value - price_of(offers[index].needs, prices)
     surpluses.push(surplus)
     total += max(surplus, 0)
   }
 
-  proof prices_bound_value(offers, open, left, prices, scale)
-  Appraisal { scale, total, surpluses }
+  appraisal = Appraisal { scale, total, surpluses }
+  proof prices_bound_value(appraisal, offers, open, left, prices)
+  appraisal
 }
 
 fn price_of(needs: [Need], prices: [i128]) -> i128 {
@@ -84,90 +84,16 @@ fn price_of(needs: [Need], prices: [i128]) -> i128 {
   price
 }
 
-// The most that some of the open offers are worth together, found by trying each both ways.
-pub spec fn most_value(offers: [Offer], open: [Size], left: [Int]) -> Int {
-  if open.size == 0 { return 0 }
-  rest = open[..open.size - 1]
-  without = most_value(offers, rest, left)
-  offer = offers.get(open[open.size - 1]) else return without
-  after = taken_from(left, offer.needs)
-  if any amount in after { amount < 0 } { return without }
-  max(without, offer.value + most_value(offers, rest, after))
-}
-
-spec fn taken_from(left: [Int], needs: [Need]) -> [Int] {
-  claim result.size == left.size
-
-  need = needs.last() else return left
-  before = taken_from(left, needs[..needs.size - 1])
-  if need.good < before.size {
-    before.with_item_at(need.good, before[need.good] - need.amount)
-  } else {
-    before
-  }
-}
-
-spec fn worth(left: [Int], prices: [i128]) -> Int {
-  if left.size == 0 { return 0 }
-  worth(left[..left.size - 1], prices) + cost(left.size - 1, left[left.size - 1], prices)
-}
-
-spec fn charge(needs: [Need], prices: [i128]) -> Int {
-  need = needs.last() else return 0
-  charge(needs[..needs.size - 1], prices) + cost(need.good, need.amount, prices)
-}
-
-spec fn cost(good: Int, amount: Int, prices: [i128]) -> Int {
-  if 0 <= good < prices.size { prices[good] * amount } else { 0 }
-}
-
-spec fn gains(offers: [Offer], open: [Size], prices: [i128], scale: i128) -> Int {
-  if open.size == 0 { return 0 }
-  before = gains(offers, open[..open.size - 1], prices, scale)
-  offer = offers.get(open[open.size - 1]) else return before
-  before + max(scale * offer.value - charge(offer.needs, prices), 0)
-}
-
-proof fn prices_bound_value(
-  offers: [Offer],
-  open: [Size],
-  left: [Int],
-  prices: [i128],
-  scale: i128,
-) {
-  require prices.size == left.size, every price in prices { price >= 0 }, scale > 0
-  claim if every amount in left { amount >= 0 } {
-    most_value(offers, open, left) * scale
-      <= worth(left, prices) + gains(offers, open, prices, scale)
-  }
-
-  if open.size == 0 { return }
-  rest = open[..open.size - 1]
-  prices_bound_value(offers, rest, left, prices, scale)
-  if offers.get(open[open.size - 1]) is some(offer) {
-    prices_bound_value(offers, rest, taken_from(left, offer.needs), prices, scale)
-    taking_lowers_worth(left, offer.needs, prices)
-  }
-}
-
-proof fn taking_lowers_worth(left: [Int], needs: [Need], prices: [i128]) {
-  require prices.size == left.size
-  claim worth(taken_from(left, needs), prices) == worth(left, prices) - charge(needs, prices)
-
-  if needs.last() is some(need) {
-    rest = needs[..needs.size - 1]
-    taking_lowers_worth(left, rest, prices)
-    if need.good < left.size {
-      worth_after_one(taken_from(left, rest), need.good, need.amount, prices)
+// No selection of the open offers that fits is worth more than the total. One that leaves out an
+// offer with a surplus, or has one with a deficit, falls short of the total by at least that much.
+pub spec fn Appraisal.bounds(self, offers: [Offer], open: [Size], left: [Int]) -> Bool {
+  @scale > 0 and @surpluses.size == open.size and every selection: Selection {
+    if every good in 0..left.size { demand_from(offers, open, selection, good) <= left[good] } {
+      value_from(offers, open, selection) * @scale <= @total and every at, surplus in @surpluses {
+        if is_selected(offers, open[at], selection) != (surplus > 0) {
+          value_from(offers, open, selection) * @scale + max(surplus, -surplus) <= @total
+        }
+      }
     }
   }
-}
-
-proof fn worth_after_one(left: [Int], good: Int, amount: Int, prices: [i128]) {
-  require 0 <= good < left.size
-  claim worth(left.with_item_at(good, left[good] - amount), prices)
-    == worth(left, prices) - cost(good, amount, prices)
-
-  rest = left[..left.size - 1]
-  if good < rest.size { worth_after_one(rest, good, amount, prices) }
 }

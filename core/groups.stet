@@ -3,7 +3,10 @@
 part proofs/groups
 
 import graph { UnionFind }
-import ./market { Market, Need, Offer, amount_in, demand_in, indexes_below, value_in }
+import ./market {
+  Market, Need, Offer, amount_in, demand_from, demand_in, indexes_below, selected_amount,
+  selected_value, value_in,
+}
 import ./selection { Selection }
 import ./sums
 

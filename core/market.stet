@@ -178,6 +178,27 @@ pub spec fn demand_in(offers: [Offer], selection: Selection, good: Int) -> Int {
   offers.sum(offer => if selection.has(offer.position) { amount_in(offer.needs, good) } else { 0 })
 }
 
+// The same, of just the offers at some indexes.
+pub spec fn value_from(offers: [Offer], indexes: [Size], selection: Selection) -> Int {
+  indexes.sum(index => selected_value(offers, index, selection))
+}
+
+pub spec fn demand_from(offers: [Offer], indexes: [Size], selection: Selection, good: Int) -> Int {
+  indexes.sum(index => selected_amount(offers, index, selection, good))
+}
+
+pub spec fn selected_value(offers: [Offer], index: Int, selection: Selection) -> Int {
+  if is_selected(offers, index, selection) { offers[index].value } else { 0 }
+}
+
+pub spec fn selected_amount(offers: [Offer], index: Int, selection: Selection, good: Int) -> Int {
+  if is_selected(offers, index, selection) { amount_in(offers[index].needs, good) } else { 0 }
+}
+
+pub spec fn is_selected(offers: [Offer], index: Int, selection: Selection) -> Bool {
+  0 <= index < offers.size and selection.has(offers[index].position)
+}
+
 pub spec fn Market.allows(self, selection: Selection) -> Bool {
   every good in 0..@supply.size { demand_in(@offers, selection, good) <= @supply[good] }
 }

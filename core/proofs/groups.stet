@@ -101,26 +101,6 @@ spec fn copies(
   }
 }
 
-spec fn demand_at(offers: [Offer], index: Int, selection: Selection, good: Int) -> Int {
-  if 0 <= index < offers.size and selection.has(offers[index].position) {
-    amount_in(offers[index].needs, good)
-  } else {
-    0
-  }
-}
-
-spec fn value_at(offers: [Offer], index: Int, selection: Selection) -> Int {
-  if 0 <= index < offers.size and selection.has(offers[index].position) {
-    offers[index].value
-  } else {
-    0
-  }
-}
-
-spec fn demand_from(offers: [Offer], indexes: [Size], selection: Selection, good: Int) -> Int {
-  indexes.sum(index => demand_at(offers, index, selection, good))
-}
-
 // The group has these offers, and allows whatever of theirs fits in the scarce goods.
 spec fn is_group_of(group: Market, whole: Market, indexes: [Size], scarce: [Bool]) -> Bool {
   group.is_valid()
@@ -219,12 +199,12 @@ proof fn groups_are_parts(
   } by {
     prove every i, group in groups {
       value_in(group.offers, selection)
-        == entries[i].value.sum(index => value_at(whole.offers, index, selection))
+        == entries[i].value.sum(index => selected_value(whole.offers, index, selection))
     }
 
-    sum_by_members(members, labels, index => value_at(whole.offers, index, selection))
+    sum_by_members(members, labels, index => selected_value(whole.offers, index, selection))
     prove value_in(whole.offers, selection)
-      == range_list(0, labels.size).sum(index => value_at(whole.offers, index, selection))
+      == range_list(0, labels.size).sum(index => selected_value(whole.offers, index, selection))
   }
 
   prove every selection: Selection {
@@ -309,12 +289,12 @@ proof fn one_group_has_the_demand(
   }
 
   entries = members.entry_list()
-  sum_by_members(members, labels, index => demand_at(whole.offers, index, selection, good))
-  prove demand_in(whole.offers, selection, good)
-    == range_list(0, labels.size).sum(index => demand_at(whole.offers, index, selection, good))
+  sum_by_members(members, labels, index => selected_amount(whole.offers, index, selection, good))
+  prove demand_in(whole.offers, selection, good) == range_list(0, labels.size)
+    .sum(index => selected_amount(whole.offers, index, selection, good))
   prove demand_in(whole.offers, selection, good)
     == entries.sum(entry => demand_from(whole.offers, entry.value, selection, good))
-  prove every index in 0..labels.size { demand_at(whole.offers, index, selection, good) >= 0 }
+  prove every index in 0..labels.size { selected_amount(whole.offers, index, selection, good) >= 0 }
   prove every entry in entries { demand_from(whole.offers, entry.value, selection, good) >= 0 }
   prove every at, entry in entries {
     demand_from(whole.offers, entry.value, selection, good)
@@ -328,7 +308,7 @@ proof fn one_group_has_the_demand(
   }
 
   prove every index in 0..labels.size {
-    demand_at(whole.offers, index, selection, good) == 0
+    selected_amount(whole.offers, index, selection, good) == 0
       or needs_good(whole.offers[index].needs, good)
   }
 
