@@ -5,7 +5,7 @@ fn agenda_of(room: Size, ceilings: [Int]) -> Agenda {
   var agenda = Agenda(room)
   for depth, ceiling in ceilings {
     agenda.put_off(
-      depth,
+      path[..depth],
       Split { offer: depth, is_accepted: false, fraction: 0.5, bound: 0.0 },
       ceiling,
     )

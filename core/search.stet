@@ -157,7 +157,7 @@ fn Search.split_branch(edit self, market: Market, open: [Size], estimate: F64) {
   candidates = open.filter(offer => @choices.can_accept(market, offer))
   offer = candidates.max_by(each => @history.score(each, @relaxation.fraction(each))) else return
   split = Split { offer, is_accepted: true, fraction: @relaxation.fraction(offer), bound: estimate }
-  @agenda.put_off(@choices.decisions.size, Split { ..split, is_accepted: false }, @ceiling)
+  @agenda.put_off(@choices.decisions, Split { ..split, is_accepted: false }, @ceiling)
   @follow(market, split)
 }
 
