@@ -14,8 +14,12 @@ pub type Contest {
   rerun: Search? = none,
 }
   claim @costs.is_empty() or @main.is_finished()
+  claim @main.is_sound(@market) and @main.absent is none
+  claim if @rerun is some(rerun) { rerun.is_sound(@market) }
 
 pub fn Contest.new(take market: Market) -> Contest {
+  proved require market.is_valid()
+
   market.sort_by_promise()
   Contest { main: Search(market), market }
 }

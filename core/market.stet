@@ -106,7 +106,11 @@ fn needs_of(bid: Bid, goods: [Good], good_numbers: Map<Text, Size>) -> List<Need
 // The steps that it takes to look through the whole market once.
 pub fn Market.size(self) -> Int { @supply.size + @offers.sum(offer => 1 + offer.needs.size) }
 
-pub fn Market.value_of(self, offers: [Size]) -> Int { offers.sum(offer => @offers[offer].value) }
+pub fn Market.value_of(self, offers: [Size]) -> Int {
+  claim result == @total_value(offers)
+
+  offers.sum(offer => @offers[offer].value)
+}
 
 // The largest number that divides the value of every selection.
 pub fn Market.grain(self) -> Int {
@@ -118,6 +122,8 @@ pub fn Market.grain(self) -> Int {
 // Puts first the offers that a greedy choice should try first, which are those that give the most
 // value for their share of the goods. The square root keeps a large bundle from ranking too low.
 pub fn Market.sort_by_promise(edit self) {
+  claim if (old self).is_valid() { @is_valid() }
+
   @offers.sort_by(offer => {
     var share = 0.0
     for need in offer.needs { share += F64(need.amount) / F64(@supply[need.good]) }
@@ -127,13 +133,32 @@ pub fn Market.sort_by_promise(edit self) {
 
 pub fn indexes_below(count: Size) -> List<Size> { List.filled_by(count, index => index) }
 
-pub fn Offer.fits(self, left: [Int]) -> Bool { @needs.all(need => need.amount <= left[need.good]) }
+pub fn Offer.fits(self, left: [Int]) -> Bool {
+  claim if @is_valid(left.size) and (every quantity in left { quantity >= 0 }) {
+    result == every good in 0..left.size { amount_in(@needs, good) <= left[good] }
+  } by {
+    prove every good in 0..left.size {
+      (amount_in(@needs, good) <= left[good])
+        == every need in @needs { need.good != good or need.amount <= left[good] }
+    } by {
+      amount_is_listed(@needs, left.size, good)
+    }
+  }
+
+  @needs.all(need => need.amount <= left[need.good])
+}
 
 pub fn Offer.take_from(self, edit left: List<Int>) {
+  claim left.size == old left.size
+  claim every good in 0..left.size { left[good] == (old left)[good] - amount_in(@needs, good) }
+
   for need in @needs { left[need.good] -= need.amount }
 }
 
 pub fn Offer.give_back(self, edit left: List<Int>) {
+  claim left.size == old left.size
+  claim every good in 0..left.size { left[good] == (old left)[good] + amount_in(@needs, good) }
+
   for need in @needs { left[need.good] += need.amount }
 }
 
@@ -166,6 +191,29 @@ pub spec fn has_position(offers: [Offer], position: Int) -> Bool {
 
 pub spec fn amount_in(needs: [Need], good: Int) -> Int {
   needs.sum(need => if need.good == good { need.amount } else { 0 })
+}
+
+pub spec fn Market.value_at(self, index: Int) -> Int {
+  if 0 <= index < @offers.size { @offers[index].value } else { 0 }
+}
+
+pub spec fn Market.amount_at(self, index: Int, good: Int) -> Int {
+  if 0 <= index < @offers.size { amount_in(@offers[index].needs, good) } else { 0 }
+}
+
+pub spec fn Market.total_value(self, indexes: [Size]) -> Int {
+  indexes.sum(index => @value_at(index))
+}
+
+pub spec fn Market.total_amount(self, indexes: [Size], good: Int) -> Int {
+  indexes.sum(index => @amount_at(index, good))
+}
+
+// These are different offers, and there's enough for all of them.
+pub spec fn Market.can_grant(self, indexes: [Size]) -> Bool {
+  (every i, index in indexes {
+    index < @offers.size and every j in 0..i { indexes[j] != index }
+  }) and every good in 0..@supply.size { @total_amount(indexes, good) <= @supply[good] }
 }
 
 // A selection names offers by their bids' positions, so it means the same in every market that's

@@ -104,8 +104,12 @@ pub fn Relaxation.fraction(self, offer: Size) -> F64 { @variables[@supply.size +
 
 // Orders the open offers by how much of them is accepted. Equals keep their order.
 pub fn Relaxation.favorites_first(self, open: [Size]) -> List<Size> {
+  claim is_permutation(result, open)
+
   var favored = List<Size>(), others = List<Size>()
-  for offer in open {
+  for at, offer in open {
+    invariant is_permutation(favored + others, open[..at])
+
     if @fraction(offer) > 0.0 { favored.push(offer) } else { others.push(offer) }
   }
 

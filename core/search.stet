@@ -3,9 +3,11 @@
 // The search works in small pieces and doesn't recurse, so it can stop at any point and its depth
 // has no limit. It names offers by their indexes, and every call has to be given the same market.
 
-import ./agenda { Agenda }
+part proofs/search
+
+import ./agenda { Agenda, Branch }
 import ./bound { Appraisal }
-import ./choices { Choices }
+import ./choices { Choices, Decision, are_open, decides, is_path, leaves_open }
 import ./history { History, Split }
 import ./market { Market, indexes_below }
 import ./relaxation { Relaxation }
@@ -34,10 +36,16 @@ pub type Search {
   history: History,
 
   agenda: Agenda,
+
+  // The team that doesn't take part, if there is one.
+  pub readonly absent: ProofOnly<Size?> = proof_only(none),
 }
 
 // Starts from a greedy selection, so that there's an answer however soon the search stops.
 pub fn Search.new(market: Market, room: Size = default_room) -> Search {
+  proved require market.is_valid()
+  claim result.is_sound(market) and result.absent is none
+
   var search = Search {
     grain: market.grain(),
     choices: Choices(market),
@@ -54,14 +62,27 @@ pub fn Search.new(market: Market, room: Size = default_room) -> Search {
 // Starts a search of the same market in which a team doesn't take part. The other winners still
 // fit, so they're the selection to beat, and nothing can beat what this search found.
 pub fn Search.without_team(self, market: Market, team: Size) -> Search {
-  proved require @is_finished()
+  proved require @is_finished() and @is_sound(market) and @absent is none
+  claim result.is_sound(market) and result.absent == team
 
   var choices = Choices(market)
   for index, offer in market.offers {
+    invariant choices.is_valid(market)
+    invariant every decision in choices.decisions {
+      decision.offer < index
+        and not decision.is_accepted
+        and market.offers[decision.offer].team == team
+    }
+
+    invariant every i in 0..index {
+      market.offers[i].team != team or decides(choices.decisions, i)
+    }
+
     if offer.team == team { choices.decide(market, index, is_accepted: false) }
   }
 
   best = @best.filter(offer => market.offers[offer].team != team)
+  proof some_can_be_granted(market, @best, team)
   Search {
     best_value: market.value_of(best),
     best,
@@ -71,6 +92,7 @@ pub fn Search.without_team(self, market: Market, team: Size) -> Search {
     relaxation: @relaxation,
     history: @history,
     agenda: @agenda,
+    absent: proof_only(team),
   }
 }
 
@@ -82,6 +104,9 @@ pub fn Search.upper_bound(self) -> Int { max(@best_value, max(@ceiling, @agenda.
 
 // Does one small piece of the search, and returns about how many steps it took.
 pub fn Search.advance(edit self, market: Market) -> Int {
+  proved require @is_sound(market)
+  claim @is_sound(market) and @absent == old @absent
+
   if @ceiling <= @best_value {
     @resume_another_branch(market)
   } else if @pricing is none {
@@ -104,10 +129,15 @@ fn Search.looks_promising(self) -> Bool {
 // If the current branch is being priced, this bounds it by the prices so far, and splits it unless
 // that rules it out.
 pub fn Search.settle(edit self, market: Market) {
+  proved require @is_sound(market)
+  claim @is_sound(market) and @absent == old @absent
+
   open = @pricing.take() else return
   estimate = F64(@choices.value) + @relaxation.value()
   if @split.take() is some(split) { @history.record(split, estimate) }
-  @complete_greedily(market, @relaxation.favorites_first(open))
+  favorites = @relaxation.favorites_first(open)
+  prove are_open(@choices.decisions, market, favorites)
+  @complete_greedily(market, favorites)
 
   appraisal = bound.appraise(market.offers, open, @choices.left, @relaxation.prices())
   most = min(appraisal.total / appraisal.scale, i128(market.value_of(open)))
@@ -123,8 +153,19 @@ pub fn Search.settle(edit self, market: Market) {
 
 // Adds each candidate that fits to the accepted offers, and keeps the result if it's the best yet.
 fn Search.complete_greedily(edit self, market: Market, candidates: [Size]) {
+  proved require @is_consistent(market) and are_open(@choices.decisions, market, candidates)
+  claim @is_consistent(market) and @best_value >= old @best_value
+  claim identical(self, Search { ..old self, best: @best, best_value: @best_value })
+
   var left = copy @choices.left, added = List<Size>()
-  for offer in candidates {
+  for at, offer in candidates {
+    invariant are_open(@choices.decisions, market, added)
+      and every each in added { candidates[..at].has(each) }
+    invariant left.size == market.supply.size
+    invariant every good, quantity in left {
+      0 <= quantity == @choices.left[good] - market.total_amount(added, good)
+    }
+
     if not market.offers[offer].fits(left) { continue }
     market.offers[offer].take_from(edit left)
     added.push(offer)
@@ -132,6 +173,7 @@ fn Search.complete_greedily(edit self, market: Market, candidates: [Size]) {
 
   value = @choices.value + market.value_of(added)
   if value > @best_value {
+    proof completion_can_be_granted(market, @choices, added, @absent)
     @best = @choices.accepted() + added
     @best_value = value
   }
@@ -141,8 +183,17 @@ fn Search.complete_greedily(edit self, market: Market, candidates: [Size]) {
 // deficit. Where that would leave too little to beat the best, this makes the other choice. Returns
 // false if the offers that have to be accepted don't fit together.
 fn Search.decide_forced(edit self, market: Market, open: [Size], appraisal: Appraisal) -> Bool {
+  proved require @is_consistent(market) and leaves_open(@choices.decisions, market, open)
+  claim @is_consistent(market) and identical(self, Search { ..old self, choices: @choices })
+
   slack = appraisal.total - appraisal.scale * (@best_value - @choices.value + @grain)
   for at, offer in open {
+    invariant identical(self, Search { ..old self, choices: @choices })
+    invariant @choices.is_valid(market)
+      and (old @choices.decisions).is_prefix_of(@choices.decisions)
+    invariant every i in at..open.size { not decides(@choices.decisions, open[i]) }
+    invariant rejects(@choices.decisions, market, @absent)
+
     if appraisal.surpluses[at].abs() <= slack { continue }
     is_accepted = appraisal.surpluses[at] > 0
     if is_accepted and not @choices.can_accept(market, offer) { return false }
@@ -154,6 +205,9 @@ fn Search.decide_forced(edit self, market: Market, open: [Size], appraisal: Appr
 
 // Accepts one offer, and puts off the branch that rejects it. Does nothing if none can be accepted.
 fn Search.split_branch(edit self, market: Market, open: [Size], estimate: F64) {
+  proved require @is_sound(market) and @pricing is none
+  claim @is_sound(market) and @absent == old @absent
+
   candidates = open.filter(offer => @choices.can_accept(market, offer))
   offer = candidates.max_by(each => @history.score(each, @relaxation.fraction(each))) else return
   split = Split { offer, is_accepted: true, fraction: @relaxation.fraction(offer), bound: estimate }
@@ -162,9 +216,16 @@ fn Search.split_branch(edit self, market: Market, open: [Size], estimate: F64) {
 }
 
 fn Search.resume_another_branch(edit self, market: Market) {
+  proved require @is_sound(market) and @ceiling <= @best_value
+  claim @is_sound(market) and @absent == old @absent
+
   branch = @agenda.next(@choices.decisions, @best_value) else return
+  prove is_put_off(branch, market, @absent)
   @choices.undo_to(market, branch.depth)
-  for decision in branch.replay {
+  for at, decision in branch.replay {
+    invariant @choices.is_valid(market) and @choices.decisions == branch.path[..branch.depth + at]
+
+    proof choices.next_can_be_decided(@choices, market, branch.path)
     @choices.decide(market, decision.offer, decision.is_accepted)
   }
 
@@ -173,6 +234,21 @@ fn Search.resume_another_branch(edit self, market: Market) {
 }
 
 fn Search.follow(edit self, market: Market, split: Split) {
+  proved require @is_consistent(market) and not decides(@choices.decisions, split.offer)
+  proved require if split.is_accepted { @choices.has_room(market, split.offer) }
+  claim @is_consistent(market) and identical(self, Search { ..old self, choices: @choices, split })
+  claim @choices.decisions
+    == old @choices.decisions
+      + [Decision { offer: u32(split.offer), is_accepted: split.is_accepted }]
+
   @choices.decide(market, split.offer, split.is_accepted)
   @split = split
+}
+
+// What's true of a search between one piece of work and the next.
+pub spec fn Search.is_sound(self, market: Market) -> Bool {
+  @is_consistent(market)
+    and if @pricing is some(open) {
+      @ceiling > @best_value and leaves_open(@choices.decisions, market, open)
+    }
 }
