@@ -114,8 +114,20 @@ pub fn Market.value_of(self, offers: [Size]) -> Int {
 
 // The largest number that divides the value of every selection.
 pub fn Market.grain(self) -> Int {
+  proved require @is_valid()
+  claim result > 0 and every offer in @offers { offer.value % result == 0 }
+
   var grain = 0
-  for offer in @offers { grain = grain.gcd(offer.value) }
+  for at, offer in @offers {
+    invariant grain >= 0 and every earlier in @offers[..at] { is_multiple(earlier.value, grain) }
+
+    prove every earlier in @offers[..at] { is_multiple(earlier.value, grain.gcd(offer.value)) } by {
+      multiple_of_multiple(earlier.value, grain, grain.gcd(offer.value))
+    }
+
+    grain = grain.gcd(offer.value)
+  }
+
   max(grain, 1)
 }
 
@@ -249,6 +261,35 @@ pub spec fn is_selected(offers: [Offer], index: Int, selection: Selection) -> Bo
 
 pub spec fn Market.allows(self, selection: Selection) -> Bool {
   every good in 0..@supply.size { demand_in(@offers, selection, good) <= @supply[good] }
+}
+
+// The selection fits, and has none of the absent team's offers.
+pub spec fn Market.admits(self, selection: Selection, absent: Size?) -> Bool {
+  @allows(selection)
+    and every offer in @offers { offer.team != absent or not selection.has(offer.position) }
+}
+
+pub spec fn Market.is_upper_bound(self, bound: Int, absent: Size?) -> Bool {
+  every selection: Selection {
+    if @admits(selection, absent) { value_in(@offers, selection) <= bound }
+  }
+}
+
+// Some selection is worth this much, and none is worth more.
+pub spec fn Market.is_best_value(self, value: Int, absent: Size?) -> Bool {
+  @is_upper_bound(value, absent) and any selection: Selection {
+    @admits(selection, absent) and value_in(@offers, selection) == value
+  }
+}
+
+pub spec fn Market.selection_of(self, indexes: [Size]) -> Selection {
+  Selection {
+    positions: indexes.map(index => if index < @offers.size {
+      Int(@offers[index].position)
+    } else {
+      -1
+    }),
+  }
 }
 
 // The market has the auction's selections and no others, with the same values and teams.

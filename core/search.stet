@@ -7,10 +7,14 @@ part proofs/search
 
 import ./agenda { Agenda, Branch }
 import ./bound { Appraisal }
-import ./choices { Choices, Decision, are_open, decides, is_path, leaves_open }
+import ./choices { Choices, Decision, are_open, decides, follows, is_path, leaves_open }
 import ./history { History, Split }
-import ./market { Market, indexes_below }
+import ./market {
+  Market, granted_is_selection, indexes_below, is_selected, selected_value, value_from, value_in,
+}
 import ./relaxation { Relaxation }
+import ./selection { Selection }
+import ./sums
 
 // This many decisions take 64 MB. A search that needs more goes on depth first.
 const default_room = 1 << 23
@@ -55,6 +59,7 @@ pub fn Search.new(market: Market, room: Size = default_room) -> Search {
     agenda: Agenda(room),
   }
 
+  proof all_offers_are_a_bound(market, indexes_below(market.offers.size))
   search.complete_greedily(market, indexes_below(market.offers.size))
   search
 }
@@ -82,6 +87,7 @@ pub fn Search.without_team(self, market: Market, team: Size) -> Search {
   }
 
   best = @best.filter(offer => market.offers[offer].team != team)
+  proof finished_search_is_best(self, market)
   proof some_can_be_granted(market, @best, team)
   Search {
     best_value: market.value_of(best),
@@ -141,7 +147,9 @@ pub fn Search.settle(edit self, market: Market) {
 
   appraisal = bound.appraise(market.offers, open, @choices.left, @relaxation.prices())
   most = min(appraisal.total / appraisal.scale, i128(market.value_of(open)))
+  proof appraisal_bounds_branch(market, @choices, open, appraisal, @grain)
   @ceiling = min(@ceiling, @choices.value + Int(most) / @grain * @grain)
+  prove @covers(market)
   if @ceiling <= @best_value { return }
 
   if @decide_forced(market, open, appraisal) {
@@ -184,8 +192,13 @@ fn Search.complete_greedily(edit self, market: Market, candidates: [Size]) {
 // false if the offers that have to be accepted don't fit together.
 fn Search.decide_forced(edit self, market: Market, open: [Size], appraisal: Appraisal) -> Bool {
   proved require @is_consistent(market) and leaves_open(@choices.decisions, market, open)
+  proved require appraisal.bounds(market.offers, open, @choices.left)
   claim @is_consistent(market) and identical(self, Search { ..old self, choices: @choices })
+  claim every selection: Selection {
+    if (old self).could_find(selection, market) { result and @could_find(selection, market) }
+  }
 
+  proof surpluses_force_choices(self, market, open, appraisal)
   slack = appraisal.total - appraisal.scale * (@best_value - @choices.value + @grain)
   for at, offer in open {
     invariant identical(self, Search { ..old self, choices: @choices })
@@ -193,9 +206,13 @@ fn Search.decide_forced(edit self, market: Market, open: [Size], appraisal: Appr
       and (old @choices.decisions).is_prefix_of(@choices.decisions)
     invariant every i in at..open.size { not decides(@choices.decisions, open[i]) }
     invariant rejects(@choices.decisions, market, @absent)
+    invariant every selection: Selection {
+      if (old self).could_find(selection, market) { follows(selection, market, @choices.decisions) }
+    }
 
     if appraisal.surpluses[at].abs() <= slack { continue }
     is_accepted = appraisal.surpluses[at] > 0
+    proof choices.selected_has_room(@choices, market, offer)
     if is_accepted and not @choices.can_accept(market, offer) { return false }
     @choices.decide(market, offer, is_accepted)
   }
@@ -248,7 +265,30 @@ fn Search.follow(edit self, market: Market, split: Split) {
 // What's true of a search between one piece of work and the next.
 pub spec fn Search.is_sound(self, market: Market) -> Bool {
   @is_consistent(market)
+    and @covers(market)
     and if @pricing is some(open) {
       @ceiling > @best_value and leaves_open(@choices.decisions, market, open)
     }
+}
+
+pub proof fn upper_bound_holds(search: Search, market: Market) {
+  require search.is_sound(market)
+  claim market.is_upper_bound(search.upper_bound(), search.absent)
+}
+
+pub proof fn best_is_a_selection(search: Search, market: Market) {
+  require search.is_sound(market)
+
+  spec best = market.selection_of(search.best)
+  claim market.admits(best, search.absent) and value_in(market.offers, best) == search.best_value
+  claim every index, offer in market.offers { best.has(offer.position) == search.best.has(index) }
+
+  granted_is_selection(market, search.best)
+}
+
+pub proof fn finished_search_is_best(search: Search, market: Market) {
+  require search.is_sound(market), search.is_finished()
+  claim market.is_best_value(search.best_value, search.absent)
+
+  best_is_a_selection(search, market)
 }

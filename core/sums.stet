@@ -83,3 +83,8 @@ pub proof fn lone_term<T: Exact>(items: [T], term: fn(T) -> Int, most: Int) {
 
   claim items.sum(term) <= most
 }
+
+pub proof fn sum_of_multiples<T: Exact>(items: [T], term: fn(T) -> Int, unit: Int) {
+  require unit > 0, every item in items { term(item) % unit == 0 }
+  claim items.sum(term) % unit == 0
+}

@@ -247,3 +247,48 @@ pub proof fn amount_is_listed(needs: [Need], good_count: Int, good: Int) {
 
   if needs.size > 0 { amount_is_listed(needs[..needs.size - 1], good_count, good) }
 }
+
+pub proof fn granted_is_selection(market: Market, indexes: [Size]) {
+  require market.is_valid(), market.can_grant(indexes)
+
+  spec selection = market.selection_of(indexes)
+  claim market.allows(selection)
+    and value_in(market.offers, selection) == market.total_value(indexes)
+  claim every index, offer in market.offers { selection.has(offer.position) == indexes.has(index) }
+
+  offers = market.offers
+  all = range_list(0, offers.size)
+  prove every index in all { is_selected(offers, index, selection) == indexes.has(index) }
+  sums.sum_by_key(
+    indexes,
+    index => index,
+    offers.size,
+    index => market.value_at(index),
+    index => selected_value(offers, index, selection),
+  )
+  prove value_in(offers, selection) == all.sum(index => selected_value(offers, index, selection))
+  prove every good in 0..market.supply.size {
+    demand_in(offers, selection, good) == market.total_amount(indexes, good)
+  } by {
+    sums.sum_by_key(
+      indexes,
+      index => index,
+      offers.size,
+      index => market.amount_at(index, good),
+      index => selected_amount(offers, index, selection, good),
+    )
+    prove demand_in(offers, selection, good)
+      == all.sum(index => selected_amount(offers, index, selection, good))
+  }
+}
+
+spec fn is_multiple(number: Int, of: Int) -> Bool {
+  if of == 0 { number == 0 } else { number % of == 0 }
+}
+
+proof fn multiple_of_multiple(a: Int, b: Int, c: Int) {
+  require is_multiple(a, b), is_multiple(b, c)
+  claim is_multiple(a, c)
+
+  if b != 0 { prove a == a / b * (b / c) * c }
+}
