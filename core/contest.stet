@@ -1,24 +1,35 @@
 // All the searches for one group: the first finds its winners, and then one more for each winner
 // finds what the others would have got without it.
 
-import ./market { Market }
+import ./market { Market, Offer }
 import ./outcome { Verdict }
 import ./search { Search }
 
 pub type Contest {
-  market: Market,
-  main: Search,
+  pub readonly market: Market,
+  pub readonly main: Search,
 
   // The costs that are known so far, in the order of `main.best`, and the search for the next one.
-  costs: List<Int> = [],
+  pub readonly costs: List<Int> = [],
   rerun: Search? = none,
 }
   claim @costs.is_empty() or @main.is_finished()
   claim @main.is_sound(@market) and @main.absent is none
-  claim if @rerun is some(rerun) { rerun.is_sound(@market) }
+  claim if @rerun is some(rerun) {
+    @main.is_finished()
+      and rerun.is_sound(@market)
+      and winner_at(@market, @main, @costs.size) is some(winner)
+      and rerun.absent == winner.team
+  }
+  // Each cost, and what the other winners get, add up to the most that the others could get alone.
+  claim every at, cost in @costs {
+    winner_at(@market, @main, at) is some(winner)
+      and @market.is_best_value(@main.best_value - winner.value + cost, winner.team)
+  }
 
 pub fn Contest.new(take market: Market) -> Contest {
   proved require market.is_valid()
+  claim result.market.is_like(market)
 
   market.sort_by_promise()
   Contest { main: Search(market), market }
@@ -27,6 +38,9 @@ pub fn Contest.new(take market: Market) -> Contest {
 // Advances the contests until they're all finished or the steps run out. They get equal shares, and
 // then share what's left over, so a hard group can't keep the easy ones from finishing.
 pub fn run_all(edit contests: List<Contest>, step_limit: Int) {
+  claim contests.size == old contests.size
+  claim every i, contest in contests { contest.market == (old contests)[i].market }
+
   var left = step_limit
   while left > 0 {
     unfinished = contests.count(contest => not contest.is_finished())
@@ -43,12 +57,20 @@ pub fn run_all(edit contests: List<Contest>, step_limit: Int) {
   for edit contest in contests { contest.wind_up() }
 }
 
-pub fn Contest.upper_bound(self) -> Int { @main.upper_bound() }
+pub fn Contest.upper_bound(self) -> Int {
+  claim @market.is_upper_bound(result, none)
+  claim if @main.is_finished() { result == @main.best_value }
+
+  proof search.upper_bound_holds(@main, @market)
+  @main.upper_bound()
+}
 
 fn Contest.is_finished(self) -> Bool { @main.is_finished() and @costs.size == @main.best.size }
 
 // Does a little more of an unfinished contest, and returns about how many steps it took.
 fn Contest.advance(edit self) -> Int {
+  claim @market == old @market
+
   if not @main.is_finished() { return @main.advance(@market) }
 
   winner = @market.offers[@main.best[@costs.size]]
@@ -58,6 +80,7 @@ fn Contest.advance(edit self) -> Int {
   }
 
   if not rerun.is_finished() { return rerun.advance(@market) }
+  proof search.finished_search_is_best(rerun, @market)
   @costs.push(cost_to_others(winner.value, @main, rerun))
   @rerun = none
   1
@@ -79,4 +102,9 @@ pub fn Contest.report(self, edit verdicts: List<Verdict>) {
   for at, offer in @main.best {
     verdicts[@market.offers[offer].position] = :won(@costs.get(at))
   }
+}
+
+pub spec fn winner_at(market: Market, main: Search, at: Int) -> Offer? {
+  index = main.best.get(at) else return none
+  market.offers.get(index)
 }

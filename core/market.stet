@@ -134,13 +134,16 @@ pub fn Market.grain(self) -> Int {
 // Puts first the offers that a greedy choice should try first, which are those that give the most
 // value for their share of the goods. The square root keeps a large bundle from ranking too low.
 pub fn Market.sort_by_promise(edit self) {
-  claim if (old self).is_valid() { @is_valid() }
+  proved require @is_valid()
+  claim @is_valid() and @is_like(old self)
 
   @offers.sort_by(offer => {
     var share = 0.0
     for need in offer.needs { share += F64(need.amount) / F64(@supply[need.good]) }
     share.sqrt() / F64(offer.value)
   })
+
+  proof order_is_ignored(self, old self)
 }
 
 pub fn indexes_below(count: Size) -> List<Size> { List.filled_by(count, index => index) }

@@ -292,3 +292,14 @@ proof fn multiple_of_multiple(a: Int, b: Int, c: Int) {
 
   if b != 0 { prove a == a / b * (b / c) * c }
 }
+
+proof fn order_is_ignored(a: Market, b: Market) {
+  require a.supply == b.supply, is_permutation(a.offers, b.offers)
+  claim a.is_like(b)
+
+  prove every selection: Selection { a.allows(selection) == b.allows(selection) } by {
+    prove every good in 0..a.supply.size {
+      demand_in(a.offers, selection, good) == demand_in(b.offers, selection, good)
+    }
+  }
+}
