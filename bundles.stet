@@ -3,11 +3,13 @@
 pub module
 
 import ./core/auction
+import ./core/combining
 import ./core/contest { Contest }
 import ./core/groups
 import ./core/market { Market }
 import ./core/outcome { Verdict }
 import ./core/rounding
+import ./core/selection { is_upper_bound }
 
 pub type Good = auction.Good
 pub type Bid = auction.Bid
@@ -38,15 +40,29 @@ pub fn pick(goods: [Good], bids: [Bid], step_limit: StepLimit = no_limit) -> Out
   claim if succeeds { outcome.has_fair_costs(result.winners) }
   claim if succeeds { result.value == result.winners.sum(winner => winner.value) }
 
+  // No selection is worth more than the upper bound, nor than winners that are called the best.
+  claim if succeeds {
+    result.value <= result.upper_bound and is_upper_bound(result.upper_bound, goods, bids)
+  }
+
+  claim if succeeds and result.is_best() { is_upper_bound(result.value, goods, bids) }
+
   auction.validate(goods, bids)
   var market = Market.of(goods, bids)
+  spec whole = market
   rounding.add_implied_goods(edit market)
-  var contests = groups.split(market).map(group => Contest(group))
+  parts = groups.split(market)
+  var contests = parts.map(group => Contest(group))
   contest.run_all(edit contests, step_limit)
+  spec markets = contests.map(group => group.market)
+  proof combining.likes_are_parts(parts, market, markets, whole)
 
   var verdicts = List.filled(bids.size, Verdict.lost)
   for group in contests { group.report(edit verdicts) }
-  upper_bound = contests.sum(group => group.upper_bound())
-  outcome.award(goods, bids, verdicts, upper_bound)
+  bounds = contests.map(group => group.upper_bound())
+  proof combining.bounds_add_up(markets, whole, goods, bids, bounds)
+  awarded = outcome.award(goods, bids, verdicts, bounds.sum())
     else panic("the search gave an impossible answer")
+  proof outcome.winners_can_win(awarded, goods, bids)
+  awarded
 }

@@ -2,6 +2,8 @@
 // bids and takes nothing on trust from the search, so a bug there can't overcommit anything.
 
 import ./auction { Bid, Good, amount_of }
+import ./selection { Selection, amount_at, value_at }
+import ./sums
 
 pub data Winner {
   // Where the bid is in the list of bids, counting from 0.
@@ -44,6 +46,7 @@ pub fn award(goods: [Good], bids: [Bid], verdicts: [Verdict], upper_bound: Int) 
       and respects_alternatives(outcome.winners, bids)
       and has_fair_costs(outcome.winners)
       and outcome.value == outcome.winners.sum(winner => winner.value)
+      and outcome.upper_bound == upper_bound
   }
 
   var unused = Map.of(goods, good => (good.name, good.quantity))
@@ -133,4 +136,36 @@ spec fn granted(winners: [Winner], bids: [Bid], good: Text) -> Int {
   } else {
     0
   })
+}
+
+pub spec fn selection_of(winners: [Winner]) -> Selection {
+  Selection { positions: winners.map(winner => Int(winner.position)) }
+}
+
+// So no upper bound is below the winners' value.
+pub proof fn winners_can_win(outcome: Outcome, goods: [Good], bids: [Bid]) {
+  require are_distinct_bids(outcome.winners, bids), respects_alternatives(outcome.winners, bids)
+  require accounts_for_goods(outcome.unused, outcome.winners, goods, bids)
+
+  spec won = selection_of(outcome.winners)
+  claim won.can_win(goods, bids) and won.value(bids) == outcome.winners.sum(winner => winner.value)
+
+  sums.sum_by_key(
+    outcome.winners,
+    winner => winner.position,
+    bids.size,
+    winner => winner.value,
+    at => if won.has(at) { value_at(bids, at) } else { 0 },
+  )
+  prove every good in goods {
+    won.demand(bids, good.name) == granted(outcome.winners, bids, good.name)
+  } by {
+    sums.sum_by_key(
+      outcome.winners,
+      winner => winner.position,
+      bids.size,
+      winner => amount_at(bids, winner.position, good.name),
+      at => if won.has(at) { amount_at(bids, at, good.name) } else { 0 },
+    )
+  }
 }

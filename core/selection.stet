@@ -27,6 +27,12 @@ pub spec fn Selection.can_win(self, goods: [Good], bids: [Bid]) -> Bool {
   }
 }
 
+pub spec fn is_upper_bound(bound: Int, goods: [Good], bids: [Bid]) -> Bool {
+  every selection: Selection {
+    if selection.can_win(goods, bids) { selection.value(bids) <= bound }
+  }
+}
+
 // These are the same bid, or are alternatives.
 pub spec fn are_one_team(bids: [Bid], a: Int, b: Int) -> Bool {
   0 <= a < bids.size
