@@ -2,6 +2,8 @@
 
 pub module
 
+part proofs/bundles
+
 import ./core/auction
 import ./core/combining
 import ./core/contest { Contest }
@@ -9,7 +11,8 @@ import ./core/groups
 import ./core/market { Market }
 import ./core/outcome { Verdict }
 import ./core/rounding
-import ./core/selection { is_upper_bound }
+import ./core/search
+import ./core/selection { is_exact_cost, is_upper_bound }
 
 pub type Good = auction.Good
 pub type Bid = auction.Bid
@@ -46,6 +49,7 @@ pub fn pick(goods: [Good], bids: [Bid], step_limit: StepLimit = no_limit) -> Out
   }
 
   claim if succeeds and result.is_best() { is_upper_bound(result.value, goods, bids) }
+  claim if succeeds { outcome.has_exact_costs(result.winners, goods, bids) }
 
   auction.validate(goods, bids)
   var market = Market.of(goods, bids)
@@ -57,12 +61,12 @@ pub fn pick(goods: [Good], bids: [Bid], step_limit: StepLimit = no_limit) -> Out
   spec markets = contests.map(group => group.market)
   proof combining.likes_are_parts(parts, market, markets, whole)
 
-  var verdicts = List.filled(bids.size, Verdict.lost)
-  for group in contests { group.report(edit verdicts) }
+  verdicts = contest.verdicts(contests, bids.size)
   bounds = contests.map(group => group.upper_bound())
   proof combining.bounds_add_up(markets, whole, goods, bids, bounds)
   awarded = outcome.award(goods, bids, verdicts, bounds.sum())
     else panic("the search gave an impossible answer")
+  proof costs_are_exact(awarded.winners, verdicts, contests, whole, goods, bids)
   proof outcome.winners_can_win(awarded, goods, bids)
   awarded
 }

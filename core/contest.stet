@@ -97,10 +97,46 @@ fn cost_to_others(winning_value: Int, with_winner: Search, without_winner: Searc
   without_winner.best_value - (with_winner.best_value - winning_value)
 }
 
-// Marks this group's winners in a list that has a verdict for each of the caller's bids.
-pub fn Contest.report(self, edit verdicts: List<Verdict>) {
-  for at, offer in @main.best {
-    verdicts[@market.offers[offer].position] = :won(@costs.get(at))
+// Returns a verdict for each of the caller's bids.
+pub fn verdicts(contests: [Contest], bid_count: Size) -> List<Verdict> {
+  claim result.size == bid_count and reports(result, contests)
+
+  var all = List.filled(bid_count, Verdict.lost)
+  for at, contest in contests {
+    invariant all.size == bid_count and reports(all, contests[..at])
+
+    contest.report(edit all)
+  }
+
+  all
+}
+
+fn Contest.report(self, edit all: List<Verdict>) {
+  claim all.size == old all.size
+  claim every position, verdict in all {
+    verdict == (old all)[position] or @gives(position, verdict)
+  }
+
+  claim every offer in @main.best { all.get(@market.offers[offer].position) is some(:won(_)) }
+
+  for at, offer in @main.best { all[@market.offers[offer].position] = :won(@costs.get(at)) }
+}
+
+// Just the contests' winners have won, and each has its contest's cost.
+pub spec fn reports(all: [Verdict], contests: [Contest]) -> Bool {
+  (every position, verdict in all {
+    verdict is :lost or any contest in contests { contest.gives(position, verdict) }
+  })
+    and every contest in contests {
+      every offer in contest.main.best {
+        all.get(contest.market.offers[offer].position) is some(:won(_))
+      }
+    }
+}
+
+pub spec fn Contest.gives(self, position: Int, verdict: Verdict) -> Bool {
+  any at, offer in @main.best {
+    @market.offers[offer].position == position and verdict is :won(cost) and cost == @costs.get(at)
   }
 }
 

@@ -2,7 +2,7 @@
 // bids and takes nothing on trust from the search, so a bug there can't overcommit anything.
 
 import ./auction { Bid, Good, amount_of }
-import ./selection { Selection, amount_at, value_at }
+import ./selection { Selection, amount_at, is_exact_cost, value_at }
 import ./sums
 
 pub data Winner {
@@ -47,6 +47,7 @@ pub fn award(goods: [Good], bids: [Bid], verdicts: [Verdict], upper_bound: Int) 
       and has_fair_costs(outcome.winners)
       and outcome.value == outcome.winners.sum(winner => winner.value)
       and outcome.upper_bound == upper_bound
+      and follows_verdicts(outcome.winners, verdicts)
   }
 
   var unused = Map.of(goods, good => (good.name, good.quantity))
@@ -55,6 +56,8 @@ pub fn award(goods: [Good], bids: [Bid], verdicts: [Verdict], upper_bound: Int) 
     invariant every winner in winners {
       if label_of(winner, bids) is some(label) { served.has(label) }
     }
+
+    invariant follows_verdicts(winners, verdicts[..position])
 
     :won(cost_to_others) = verdicts[position] else continue
     if cost_to_others is some(cost) and not (0 <= cost <= bid.value) { return none }
@@ -124,6 +127,24 @@ pub spec fn has_fair_costs(winners: [Winner]) -> Bool {
   every winner in winners {
     if winner.cost_to_others is some(cost) { 0 <= cost <= winner.value }
   }
+}
+
+pub spec fn has_exact_costs(winners: [Winner], goods: [Good], bids: [Bid]) -> Bool {
+  every winner in winners {
+    if winner.cost_to_others is some(cost) { is_exact_cost(cost, winner.position, goods, bids) }
+  }
+}
+
+// The winners are just the bids that the search chose, with the costs that it gave them.
+pub spec fn follows_verdicts(winners: [Winner], verdicts: [Verdict]) -> Bool {
+  (every winner in winners {
+    winner.position < verdicts.size
+      and verdicts[winner.position] is :won(cost)
+      and cost == winner.cost_to_others
+  })
+    and every position, verdict in verdicts {
+      verdict is :lost or any winner in winners { winner.position == position }
+    }
 }
 
 spec fn label_of(winner: Winner, bids: [Bid]) -> Text? {

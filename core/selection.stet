@@ -33,6 +33,32 @@ pub spec fn is_upper_bound(bound: Int, goods: [Good], bids: [Bid]) -> Bool {
   }
 }
 
+// The selection can win, and has neither the bid at `absent`, if there is one, nor its
+// alternatives.
+pub spec fn Selection.can_win_without(self, goods: [Good], bids: [Bid], absent: Size?) -> Bool {
+  @can_win(goods, bids)
+    and if absent is some(position) {
+      every at in 0..bids.size { not (@has(at) and are_one_team(bids, position, at)) }
+    }
+}
+
+pub spec fn Selection.is_best(self, goods: [Good], bids: [Bid], absent: Size?) -> Bool {
+  @can_win_without(goods, bids, absent) and every other: Selection {
+    if other.can_win_without(goods, bids, absent) { other.value(bids) <= @value(bids) }
+  }
+}
+
+// The bid is in a best selection. The cost is the most that the others could win without it and its
+// alternatives, less what they win beside it.
+pub spec fn is_exact_cost(cost: Int, position: Size, goods: [Good], bids: [Bid]) -> Bool {
+  any beside: Selection {
+    beside.is_best(goods, bids, none) and beside.has(position) and any without: Selection {
+      without.is_best(goods, bids, position)
+        and cost == without.value(bids) - (beside.value(bids) - value_at(bids, position))
+    }
+  }
+}
+
 // These are the same bid, or are alternatives.
 pub spec fn are_one_team(bids: [Bid], a: Int, b: Int) -> Bool {
   0 <= a < bids.size
