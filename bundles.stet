@@ -8,7 +8,7 @@ import ./core/auction
 import ./core/combining
 import ./core/contest { Contest }
 import ./core/groups
-import ./core/market { Market }
+import ./core/market { Market, has_position, value_in }
 import ./core/outcome { Verdict }
 import ./core/rounding
 import ./core/search
@@ -51,6 +51,11 @@ pub fn pick(goods: [Good], bids: [Bid], step_limit: StepLimit = no_limit) -> Out
   claim if succeeds and result.is_best() { is_upper_bound(result.value, goods, bids) }
   claim if succeeds { outcome.has_exact_costs(result.winners, goods, bids) }
 
+  // It only gives up when it has used all of its steps.
+  claim if succeeds and contest.steps_taken() < step_limit {
+    result.is_best() and every winner in result.winners { winner.cost_to_others is not none }
+  }
+
   auction.validate(goods, bids)
   var market = Market.of(goods, bids)
   spec whole = market
@@ -68,5 +73,10 @@ pub fn pick(goods: [Good], bids: [Bid], step_limit: StepLimit = no_limit) -> Out
     else panic("the search gave an impossible answer")
   proof costs_are_exact(awarded.winners, verdicts, contests, whole, goods, bids)
   proof outcome.winners_can_win(awarded, goods, bids)
+  proof winners_are_the_contests(awarded.winners, verdicts, contests, whole, goods, bids)
+  prove if contest.are_finished(contests) {
+    bounds.sum() == contests.sum(group => group.main.best_value)
+  }
+
   awarded
 }

@@ -41,15 +41,25 @@ pub fn run_all(edit contests: List<Contest>, step_limit: Int) {
   claim contests.size == old contests.size
   claim every i, contest in contests { contest.market == (old contests)[i].market }
 
+  claim are_finished(contests) or steps_taken() >= step_limit
+
   var left = step_limit
   while left > 0 {
+    invariant left == step_limit - steps_taken()
+
     unfinished = contests.count(contest => not contest.is_finished())
     if unfinished == 0 { return }
 
     share = left.ceil_div(unfinished)
     for edit contest in contests {
+      invariant left == step_limit - steps_taken()
+
       stop_at = max(left - share, 0)
-      while left > stop_at and not contest.is_finished() { left -= contest.advance() }
+      while left > stop_at and not contest.is_finished() {
+        invariant left == step_limit - steps_taken()
+
+        left -= contest.advance()
+      }
     }
   }
 
@@ -144,3 +154,12 @@ pub spec fn winner_at(market: Market, main: Search, at: Int) -> Offer? {
   index = main.best.get(at) else return none
   market.offers.get(index)
 }
+
+pub spec fn are_finished(contests: [Contest]) -> Bool {
+  every contest in contests {
+    contest.main.is_finished() and contest.costs.size == contest.main.best.size
+  }
+}
+
+// The steps that all the pieces of work have reported.
+pub spec fn steps_taken() -> Int { Contest.advance.calls.sum(call => call.result else 0) }

@@ -37,3 +37,41 @@ proof fn costs_are_exact(
     )
   }
 }
+
+proof fn winners_are_the_contests(
+  winners: [Winner],
+  verdicts: [Verdict],
+  contests: [Contest],
+  whole: Market,
+  goods: [Good],
+  bids: [Bid],
+) {
+  spec markets = contests.map(group => group.market)
+  spec won = outcome.selection_of(winners)
+
+  require combining.divide_auction(markets, whole, goods, bids), won.can_win(goods, bids)
+  require contest.reports(verdicts, contests), outcome.follows_verdicts(winners, verdicts)
+
+  claim won.value(bids) == contests.sum(group => group.main.best_value)
+  claim if contest.are_finished(contests) {
+    every winner in winners { winner.cost_to_others is not none }
+  }
+
+  prove every i, group in contests {
+    value_in(markets[i].offers, won) == group.main.best_value
+  } by {
+    search.best_is_a_selection(group.main, group.market)
+    prove every index, offer in group.market.offers {
+      won.has(offer.position) == group.main.best.has(index)
+    } by {
+      prove every j, other in contests {
+        i == j or not has_position(markets[j].offers, offer.position)
+      }
+    }
+
+    combining.only_own_offers_count(group.market, won, group.market.selection_of(group.main.best))
+  }
+
+  prove markets.sum(part => value_in(part.offers, won))
+    == contests.sum(group => group.main.best_value)
+}
