@@ -12,7 +12,8 @@ import ./core/market { Market, has_position, value_in }
 import ./core/outcome { Verdict }
 import ./core/rounding
 import ./core/search
-import ./core/selection { is_exact_cost, is_upper_bound }
+import ./core/selection { is_exact_cost, is_upper_bound, value_at }
+import ./core/sums
 
 pub type Good = auction.Good
 pub type Bid = auction.Bid
@@ -51,7 +52,14 @@ pub fn pick(goods: [Good], bids: [Bid], step_limit: StepLimit = no_limit) -> Out
   claim if succeeds and result.is_best() { is_upper_bound(result.value, goods, bids) }
   claim if succeeds { outcome.has_exact_costs(result.winners, goods, bids) }
 
-  // It only gives up when it has used all of its steps.
+  // However few the steps are, someone wins if anyone can. A bid of 0 never does.
+  claim if succeeds { result.value > 0 or is_upper_bound(0, goods, bids) }
+  claim if succeeds {
+    every winner in result.winners { winner.value > 0 }
+  }
+
+  // It starts no work once its steps are used up, and doesn't give up before then.
+  claim before Contest.advance(_) { contest.steps_taken() < step_limit }
   claim if succeeds and contest.steps_taken() < step_limit {
     result.is_best() and every winner in result.winners { winner.cost_to_others is not none }
   }
@@ -72,6 +80,7 @@ pub fn pick(goods: [Good], bids: [Bid], step_limit: StepLimit = no_limit) -> Out
   awarded = outcome.award(goods, bids, verdicts, bounds.sum())
     else panic("the search gave an impossible answer")
   proof costs_are_exact(awarded.winners, verdicts, contests, whole, goods, bids)
+  proof someone_wins(contests, whole, goods, bids)
   proof outcome.winners_can_win(awarded, goods, bids)
   proof winners_are_the_contests(awarded.winners, verdicts, contests, whole, goods, bids)
   prove if contest.are_finished(contests) {

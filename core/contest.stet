@@ -41,6 +41,7 @@ pub fn run_all(edit contests: List<Contest>, step_limit: Int) {
   claim contests.size == old contests.size
   claim every i, contest in contests { contest.market == (old contests)[i].market }
 
+  claim before Contest.advance(_) { steps_taken() < step_limit }
   claim are_finished(contests) or steps_taken() >= step_limit
 
   var left = step_limit

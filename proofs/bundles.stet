@@ -53,6 +53,7 @@ proof fn winners_are_the_contests(
   require contest.reports(verdicts, contests), outcome.follows_verdicts(winners, verdicts)
 
   claim won.value(bids) == contests.sum(group => group.main.best_value)
+  claim every winner in winners { value_at(bids, winner.position) > 0 }
   claim if contest.are_finished(contests) {
     every winner in winners { winner.cost_to_others is not none }
   }
@@ -74,4 +75,21 @@ proof fn winners_are_the_contests(
 
   prove markets.sum(part => value_in(part.offers, won))
     == contests.sum(group => group.main.best_value)
+}
+
+proof fn someone_wins(contests: [Contest], whole: Market, goods: [Good], bids: [Bid]) {
+  spec markets = contests.map(group => group.market)
+
+  require combining.divide_auction(markets, whole, goods, bids)
+
+  claim contests.sum(group => group.main.best_value) > 0 or is_upper_bound(0, goods, bids)
+
+  prove every group in contests { group.main.best_value >= 0 }
+  if contests.sum(group => group.main.best_value) <= 0 {
+    prove every i, group in contests { markets[i].is_upper_bound(0, none) } by {
+      sums.term_within_sum(contests, i, each => each.main.best_value)
+    }
+
+    combining.bounds_add_up(markets, whole, goods, bids, contests.map(_ => 0))
+  }
 }
