@@ -71,20 +71,22 @@ pub fn pick(goods: [Good], bids: [Bid], step_limit: StepLimit = no_limit) -> Out
   parts = groups.split(market)
   var contests = parts.map(group => Contest(group))
   contest.run_all(edit contests, step_limit)
-  spec markets = contests.map(group => group.market)
-  proof combining.likes_are_parts(parts, market, markets, whole)
 
   verdicts = contest.verdicts(contests, bids.size)
   bounds = contests.map(group => group.upper_bound())
-  proof combining.bounds_add_up(markets, whole, goods, bids, bounds)
   awarded = outcome.award(goods, bids, verdicts, bounds.sum())
     else panic("the search gave an impossible answer")
-  proof costs_are_exact(awarded.winners, verdicts, contests, whole, goods, bids)
-  proof someone_wins(contests, whole, goods, bids)
-  proof outcome.winners_can_win(awarded, goods, bids)
-  proof winners_are_the_contests(awarded.winners, verdicts, contests, whole, goods, bids)
-  prove if contest.are_finished(contests) {
-    bounds.sum() == contests.sum(group => group.main.best_value)
+
+  proof {
+    combining.likes_are_parts(parts, market, markets_of(contests), whole)
+    combining.bounds_add_up(markets_of(contests), whole, goods, bids, bounds)
+    outcome.winners_can_win(awarded, goods, bids)
+    winners_are_the_contests(awarded.winners, verdicts, contests, whole, goods, bids)
+    costs_are_exact(awarded.winners, verdicts, contests, whole, goods, bids)
+    someone_wins(contests, whole, goods, bids)
+    prove if contest.are_finished(contests) {
+      bounds.sum() == contests.sum(group => group.main.best_value)
+    }
   }
 
   awarded

@@ -2,6 +2,8 @@
 
 part of bundles
 
+spec fn markets_of(contests: [Contest]) -> [Market] { contests.map(group => group.market) }
+
 proof fn costs_are_exact(
   winners: [Winner],
   verdicts: [Verdict],
@@ -10,7 +12,7 @@ proof fn costs_are_exact(
   goods: [Good],
   bids: [Bid],
 ) {
-  spec markets = contests.map(group => group.market)
+  spec markets = markets_of(contests)
 
   require auction.are_valid_goods(goods), auction.are_valid_bids(bids, goods)
   require combining.divide_auction(markets, whole, goods, bids)
@@ -46,7 +48,7 @@ proof fn winners_are_the_contests(
   goods: [Good],
   bids: [Bid],
 ) {
-  spec markets = contests.map(group => group.market)
+  spec markets = markets_of(contests)
   spec won = outcome.selection_of(winners)
 
   require combining.divide_auction(markets, whole, goods, bids), won.can_win(goods, bids)
@@ -78,7 +80,7 @@ proof fn winners_are_the_contests(
 }
 
 proof fn someone_wins(contests: [Contest], whole: Market, goods: [Good], bids: [Bid]) {
-  spec markets = contests.map(group => group.market)
+  spec markets = markets_of(contests)
 
   require combining.divide_auction(markets, whole, goods, bids)
 
