@@ -118,3 +118,28 @@ test "a ring of equal bids is settled at once, whatever their value" {
   expect picked.is_best() and picked.value == 14 * value
   expect costs(picked).all(cost => cost == value)
 }
+
+// Half of a 51st pair would fit too, and there are too many near ties for a search to rule that out
+// without counting the good in whole pairs.
+test "bids for pairs from an odd quantity are settled at once" {
+  bids = List.filled_by(100, i => Bid { name: "b{i}", value: 1000 + i % 7, bundle: [("x", 2)] })
+  picked = pick([Good { name: "x", quantity: 101 }], bids, step_limit: 1_000_000)
+  expect picked.is_best()
+  expect picked.value == bids.map(each => each.value).sorted().last_items(50).sum()
+  expect costs(picked).all(cost => cost == 1003)
+}
+
+// The sum of all the bids would be a true bound too, but a useless one.
+test "a search that's stopped before its first split still gets a bound from its prices" {
+  var rng = random.new(1)
+  goods = List.filled_by(40, i => Good { name: "g{i}", quantity: 1 })
+  bids = List.filled_by(200, i => Bid {
+    name: "b{i}",
+    value: rng.between(900, 1000),
+    bundle: rng.sample(goods, 4).map(good => (good.name, 1)),
+  })
+
+  // Ten bundles would take every good, so the best bound from prices is at most 10,000.
+  picked = pick(goods, bids, step_limit: 60_000)
+  expect not picked.is_best() and picked.upper_bound < 20_000
+}

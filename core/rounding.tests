@@ -1,11 +1,11 @@
 import ./market { Offer }
 
 fn with_implied_goods(supply: Int, amounts: [Int]) -> Market {
-  offers = amounts.map(amount => Offer {
-    position: 0,
+  offers = List.filled_by(amounts.size, position => Offer {
+    position,
     value: 1,
-    team: 0,
-    needs: [Need { good: 0, amount }],
+    team: position,
+    needs: [Need { good: 0, amount: amounts[position] }],
   })
 
   var whole = Market { supply: [supply], offers }

@@ -12,6 +12,8 @@ fn crowded_market(seed: Int) -> Market {
 }
 
 fn finished(market: Market, room: Size) -> Search {
+  proved require market.is_valid()
+
   var search = Search(market, room)
   while not search.is_finished() { _ = search.advance(market) }
   search

@@ -109,3 +109,33 @@ test "huge and tiny numbers in one auction agree with the model" {
 fn tiny_or_near(edit rng: random.Rng, large: Int) -> Int {
   rng.below(4) + if rng.chance(0.5) { large } else { 0 }
 }
+
+// Nothing proves that the search's arithmetic stays in range, so these go to the ends of an Int.
+type Amount = Int where it >= 0
+type Value = Int where 0 <= it <= Int.max_value() / 8
+type WideBid { value: Value, amounts: [Amount; 3], one_of: Bool? }
+type WideBids = List<WideBid> where it.size <= 8
+
+test "numbers of any size agree with the model, wherever the steps run out" (
+  quantities: [Amount; 3],
+  sketches: WideBids,
+  step_limit: u8,
+) {
+  goods = List.filled_by(3, i => Good { name: "g{i}", quantity: quantities[i] })
+  bids = List.filled_by(sketches.size, i => Bid {
+    name: "b{i}",
+    value: sketches[i].value,
+
+    // Most of the amounts would be more than there is, and those bids would never be searched.
+    bundle: List.filled_by(3, good => {
+      amount = sketches[i].amounts[good]
+      ("g{good}", if amount <= quantities[good] { amount } else { amount % (quantities[good] + 1) })
+    }),
+    one_of: sketches[i].one_of.map(label => "{label}"),
+  })
+
+  expect_agreement(goods, bids)
+  stopped = bundles.pick(goods, bids, step_limit)
+  expect_feasible(goods, bids, stopped)
+  expect stopped.upper_bound >= model.best_value(goods, bids)
+}
