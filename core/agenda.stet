@@ -45,6 +45,7 @@ pub fn Agenda.ceiling(self) -> Int {
   claim if @is_empty() { result == 0 }
   claim every branch in @branches() { branch.ceiling <= result }
 
+  // No shelved branch is higher than the first.
   proof heap_root_is_minimum(@shelved.items(), is_higher)
   max(@recent.map(branch => branch.ceiling).max() else 0, @shelved.peek()?.ceiling else 0)
 }

@@ -61,9 +61,8 @@ fn appraise_at(
   for good, quantity in left { total += prices[good] * quantity }
 
   var surpluses = List<i128>()
-  for at, index in open {
+  for index in open {
     invariant total == worth(left, prices) + surpluses.sum(surplus => max(surplus, 0))
-    invariant are_surpluses(surpluses, offers, open[..at], prices, scale)
 
     surplus = scale * offers[index].value - price_of(offers[index].needs, prices)
     surpluses.push(surplus)

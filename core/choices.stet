@@ -89,15 +89,6 @@ pub fn Choices.open_offers(edit self, market: Market) -> List<Size> {
 
   var open = List<Size>()
   for index, offer in market.offers {
-    invariant @is_valid(market) and (old @decisions).is_prefix_of(@decisions)
-    invariant are_open(@decisions, market, open) and every each in open { each < index }
-    invariant every each in 0..index { decides(@decisions, each) or open.has(each) }
-    invariant every selection: Selection {
-      if market.allows(selection) and follows(selection, market, old @decisions) {
-        follows(selection, market, @decisions)
-      }
-    }
-
     if @is_decided[index] { continue }
     proof selected_has_room(self, market, index)
     if offer.fits(@left) { open.push(index) } else { @decide(market, index, is_accepted: false) }

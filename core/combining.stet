@@ -24,10 +24,6 @@ pub proof fn likes_are_parts(
   prove every selection: Selection {
     like_parts.sum(part => value_in(part.offers, selection))
       == parts.sum(part => value_in(part.offers, selection))
-  } by {
-    prove every i, part in like_parts {
-      value_in(part.offers, selection) == value_in(parts[i].offers, selection)
-    }
   }
 }
 
@@ -41,12 +37,6 @@ pub proof fn bounds_add_up(
   require divide_auction(groups, whole, goods, bids), bounds.size == groups.size
   require every i, group in groups { group.is_upper_bound(bounds[i], none) }
   claim is_upper_bound(bounds.sum(), goods, bids)
-
-  prove every selection: Selection {
-    if selection.can_win(goods, bids) { selection.value(bids) <= bounds.sum() }
-  } by {
-    prove every i, group in groups { value_in(group.offers, selection) <= bounds[i] }
-  }
 }
 
 // The other groups get the same with the winner as without it, so a cost within its group is its
@@ -130,8 +120,6 @@ proof fn best_without_winner(
     }
   } by {
     swap_in_group(groups, whole, goods, bids, at, best, rival)
-    prove group.admits(rival, winner.team)
-    prove swapped(whole, group, best, rival).can_win_without(goods, bids, none)
   }
 }
 
@@ -195,17 +183,12 @@ proof fn swap_in_group(
     group => value_in(group.offers, both),
     group => value_in(group.offers, outside),
   )
-  prove whole.allows(both)
 }
 
 pub proof fn only_own_offers_count(group: Market, a: Selection, b: Selection) {
   require every offer in group.offers { a.has(offer.position) == b.has(offer.position) }
   claim group.allows(a) == group.allows(b)
     and value_in(group.offers, a) == value_in(group.offers, b)
-
-  prove every good in 0..group.supply.size {
-    demand_in(group.offers, a, good) == demand_in(group.offers, b, good)
-  }
 }
 
 // A selection that isn't the best can be improved, and that can't go on past the sum of all the
@@ -221,7 +204,6 @@ proof fn best_exists(goods: [Good], bids: [Bid], start: Selection) {
         any best: Selection { best.is_best(goods, bids, none) }
       }
     } by {
-      prove better.value(bids) <= sum_of_all(bids)
       best_exists(goods, bids, better)
     }
   }

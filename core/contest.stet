@@ -53,8 +53,6 @@ pub fn run_all(edit contests: List<Contest>, step_limit: Int) {
 
     share = left.ceil_div(unfinished)
     for edit contest in contests {
-      invariant left == step_limit - steps_taken()
-
       stop_at = max(left - share, 0)
       while left > stop_at and not contest.is_finished() {
         invariant left == step_limit - steps_taken()
@@ -72,6 +70,7 @@ pub fn Contest.upper_bound(self) -> Int {
   claim @market.is_upper_bound(result, none)
   claim if @main.is_finished() { result == @main.best_value }
 
+  // Any better selection is in one of the branches that are left.
   proof search.upper_bound_holds(@main, @market)
   @main.upper_bound()
 }
@@ -113,11 +112,7 @@ pub fn verdicts(contests: [Contest], bid_count: Size) -> List<Verdict> {
   claim result.size == bid_count and reports(result, contests)
 
   var all = List.filled(bid_count, Verdict.lost)
-  for at, contest in contests {
-    invariant all.size == bid_count and reports(all, contests[..at])
-
-    contest.report(edit all)
-  }
+  for contest in contests { contest.report(edit all) }
 
   all
 }

@@ -53,14 +53,12 @@ fn scarce_goods(whole: Market) -> List<Bool> {
 
   var spare = whole.supply.map(quantity => i128(quantity))
   for index, offer in whole.offers {
-    invariant spare.size == whole.supply.size
     invariant every good, left in spare {
       left == whole.supply[good] - total_demand(whole.offers[..index], good)
     }
 
     spec before = spare
     for at, need in offer.needs {
-      invariant spare.size == whole.supply.size
       invariant every good, left in spare {
         left == before[good] - amount_in(offer.needs[..at], good)
       }
@@ -79,13 +77,7 @@ fn group_labels(whole: Market, scarce: [Bool]) -> List<Size> {
 
   var links = UnionFind.new(), first_users = Map<Size, Size>()
   for index, offer in whole.offers {
-    invariant every _, first in first_users { first <= index }
-    invariant every i in 0..index {
-      is_linked(i, whole.offers[i].needs, scarce, first_users, links)
-    }
-
     for at, need in offer.needs {
-      invariant every _, first in first_users { first <= index }
       invariant every i in 0..index {
         is_linked(i, whole.offers[i].needs, scarce, first_users, links)
       }

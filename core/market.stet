@@ -121,10 +121,6 @@ pub fn Market.grain(self) -> Int {
   for at, offer in @offers {
     invariant grain >= 0 and every earlier in @offers[..at] { is_multiple(earlier.value, grain) }
 
-    prove every earlier in @offers[..at] { is_multiple(earlier.value, grain.gcd(offer.value)) } by {
-      multiple_of_multiple(earlier.value, grain, grain.gcd(offer.value))
-    }
-
     grain = grain.gcd(offer.value)
   }
 
@@ -142,8 +138,6 @@ pub fn Market.sort_by_promise(edit self) {
     for need in offer.needs { share += F64(need.amount) / F64(@supply[need.good]) }
     share.sqrt() / F64(offer.value)
   })
-
-  proof order_is_ignored(self, old self)
 }
 
 pub fn indexes_below(count: Size) -> List<Size> { List.filled_by(count, index => index) }
@@ -151,13 +145,6 @@ pub fn indexes_below(count: Size) -> List<Size> { List.filled_by(count, index =>
 pub fn Offer.fits(self, left: [Int]) -> Bool {
   claim if @is_valid(left.size) and (every quantity in left { quantity >= 0 }) {
     result == every good in 0..left.size { amount_in(@needs, good) <= left[good] }
-  } by {
-    prove every good in 0..left.size {
-      (amount_in(@needs, good) <= left[good])
-        == every need in @needs { need.good != good or need.amount <= left[good] }
-    } by {
-      amount_is_listed(@needs, left.size, good)
-    }
   }
 
   @needs.all(need => need.amount <= left[need.good])

@@ -24,14 +24,10 @@ pub fn add_implied_goods(edit whole: Market) {
     for (_, amount) in wanted { counts.increment(amount) }
 
     for lot, count in counts {
-      invariant whole.is_valid() and extends(whole, old whole) and allow_the_same(whole, old whole)
-
       if whole.supply[good] % lot == 0 or count * common_among < wanted.size { continue }
       add_lots(edit whole, good, wanted, lot)
     }
   }
-
-  proof extending_keeps_values(whole, old whole)
 }
 
 fn requests_by_good(whole: Market) -> List<List<Request>> {
@@ -41,12 +37,10 @@ fn requests_by_good(whole: Market) -> List<List<Request>> {
 
   var requests = List.filled(whole.supply.size, List<Request>())
   for index, offer in whole.offers {
-    invariant requests.size == whole.supply.size
     invariant every good, wanted in requests { are_requests(wanted, whole.offers[..index], good) }
 
     spec before = requests
     for at, need in offer.needs {
-      invariant requests.size == whole.supply.size
       invariant every good, wanted in requests {
         if any i in 0..at { offer.needs[i].good == good } {
           wanted == before[good] + [(index, amount_in(offer.needs, good))]
@@ -55,14 +49,7 @@ fn requests_by_good(whole: Market) -> List<List<Request>> {
         }
       }
 
-      proof market.amount_is_listed(offer.needs, whole.supply.size, need.good)
       requests[need.good].push((index, need.amount))
-    }
-
-    prove every good, wanted in requests {
-      are_requests(wanted, whole.offers[..index + 1], good)
-    } by {
-      market.amount_is_listed(offer.needs, whole.supply.size, good)
     }
   }
 
@@ -80,7 +67,6 @@ fn add_lots(edit whole: Market, good: Size, wanted: [Request], lot: Int) {
   implied = whole.supply.size
   spec before = whole
   for at, (index, amount) in wanted {
-    invariant whole.supply == before.supply and whole.offers.size == before.offers.size
     invariant every i, offer in whole.offers {
       if any j in 0..at { wanted[j].0 == i } {
         has_lots(offer, before.offers[i], good, implied, lot, spare)
@@ -94,9 +80,6 @@ fn add_lots(edit whole: Market, good: Size, wanted: [Request], lot: Int) {
   }
 
   whole.supply.push(rounded(supply, lot, spare))
-  prove every i, offer in whole.offers {
-    has_lots(offer, before.offers[i], good, implied, lot, spare)
-  }
 
   proof lots_keep_selections(whole, before, good, lot, spare)
 }

@@ -59,7 +59,6 @@ pub fn Search.new(market: Market, room: Size = default_room) -> Search {
     agenda: Agenda(room),
   }
 
-  proof all_offers_are_a_bound(market, indexes_below(market.offers.size))
   search.complete_greedily(market, indexes_below(market.offers.size))
   proof if search.best_value <= 0 { nothing_fits(market, search.choices) }
   search
@@ -73,23 +72,20 @@ pub fn Search.without_team(self, market: Market, team: Size) -> Search {
 
   var choices = Choices(market)
   for index, offer in market.offers {
-    invariant choices.is_valid(market)
     invariant every decision in choices.decisions {
       decision.offer < index
         and not decision.is_accepted
         and market.offers[decision.offer].team == team
     }
 
-    invariant every i in 0..index {
-      market.offers[i].team != team or decides(choices.decisions, i)
-    }
-
     if offer.team == team { choices.decide(market, index, is_accepted: false) }
   }
 
   best = @best.filter(offer => market.offers[offer].team != team)
-  proof finished_search_is_best(self, market)
   proof some_can_be_granted(market, @best, team)
+
+  // This is why the new search can start with such a low ceiling.
+  proof finished_search_is_best(self, market)
   Search {
     best_value: market.value_of(best),
     best,
@@ -142,15 +138,12 @@ pub fn Search.settle(edit self, market: Market) {
   open = @pricing.take() else return
   estimate = F64(@choices.value) + @relaxation.value()
   if @split.take() is some(split) { @history.record(split, estimate) }
-  favorites = @relaxation.favorites_first(open)
-  prove are_open(@choices.decisions, market, favorites)
-  @complete_greedily(market, favorites)
+  @complete_greedily(market, @relaxation.favorites_first(open))
 
   appraisal = bound.appraise(market.offers, open, @choices.left, @relaxation.prices())
   most = min(appraisal.total / appraisal.scale, i128(market.value_of(open)))
   proof appraisal_bounds_branch(market, @choices, open, appraisal, @grain)
   @ceiling = min(@ceiling, @choices.value + Int(most) / @grain * @grain)
-  prove @covers(market)
   if @ceiling <= @best_value { return }
 
   if @decide_forced(market, open, appraisal) {
@@ -205,11 +198,8 @@ fn Search.decide_forced(edit self, market: Market, open: [Size], appraisal: Appr
   proof surpluses_force_choices(self, market, open, appraisal)
   slack = appraisal.total - appraisal.scale * (@best_value - @choices.value + @grain)
   for at, offer in open {
-    invariant identical(self, Search { ..old self, choices: @choices })
     invariant @choices.is_valid(market)
       and (old @choices.decisions).is_prefix_of(@choices.decisions)
-    invariant every i in at..open.size { not decides(@choices.decisions, open[i]) }
-    invariant rejects(@choices.decisions, market, @absent)
     invariant every selection: Selection {
       if (old self).could_find(selection, market) { follows(selection, market, @choices.decisions) }
     }

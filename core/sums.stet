@@ -23,11 +23,6 @@ pub proof fn sum_by_key<T: Exact>(
   claim items.sum(item_term) == range_list(0, count).sum(key_term)
 
   sum_where_listed(items, key, count, item_term, key_term)
-  sum_same(range_list(0, count), key_term, k => if has_key(items, key, k) {
-    key_term(k)
-  } else {
-    0
-  })
 }
 
 spec fn has_key<T: Exact>(items: [T], key: fn(T) -> Int, k: Int) -> Bool {

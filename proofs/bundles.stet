@@ -26,7 +26,6 @@ proof fn costs_are_exact(
     }
   } by {
     search.best_is_a_selection(group.main, group.market)
-    search.finished_search_is_best(group.main, group.market)
     combining.cost_is_exact(
       markets,
       whole,
@@ -71,12 +70,7 @@ proof fn winners_are_the_contests(
         i == j or not has_position(markets[j].offers, offer.position)
       }
     }
-
-    combining.only_own_offers_count(group.market, won, group.market.selection_of(group.main.best))
   }
-
-  prove markets.sum(part => value_in(part.offers, won))
-    == contests.sum(group => group.main.best_value)
 }
 
 proof fn someone_wins(contests: [Contest], whole: Market, goods: [Good], bids: [Bid]) {
@@ -88,10 +82,6 @@ proof fn someone_wins(contests: [Contest], whole: Market, goods: [Good], bids: [
 
   prove every group in contests { group.main.best_value >= 0 }
   if contests.sum(group => group.main.best_value) <= 0 {
-    prove every i, group in contests { markets[i].is_upper_bound(0, none) } by {
-      sums.term_within_sum(contests, i, each => each.main.best_value)
-    }
-
     combining.bounds_add_up(markets, whole, goods, bids, contests.map(_ => 0))
   }
 }

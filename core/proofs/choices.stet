@@ -8,8 +8,6 @@ pub proof fn start_is_path(market: Market, path: [Decision], depth: Int) {
 
   prove every good in 0..market.supply.size {
     taken_by(path[..depth], market, good) <= taken_by(path, market, good)
-  } by {
-    prove every decision in path { market.amount_at(decision.offer, good) >= 0 }
   }
 }
 
@@ -122,6 +120,4 @@ pub proof fn next_can_be_decided(choices: Choices, market: Market, path: [Decisi
 
   claim not decides(choices.decisions, path[done].offer)
   claim if path[done].is_accepted { choices.has_room(market, path[done].offer) }
-
-  start_is_path(market, path, done + 1)
 }

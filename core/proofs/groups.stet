@@ -146,7 +146,6 @@ proof fn renumbering_keeps_fit(
       prove every i, offer in group.offers {
         amount_in(offer.needs, number) == amount_in(whole.offers[indexes[i]].needs, good)
       } by {
-        market.amount_is_listed(offer.needs, goods.size, number)
         market.amount_is_listed(whole.offers[indexes[i]].needs, whole.supply.size, good)
       }
     }
@@ -158,8 +157,6 @@ proof fn renumbering_keeps_fit(
     } by {
       prove every index in indexes { amount_in(whole.offers[index].needs, good) == 0 }
     }
-
-    prove every number in 0..goods.size { goods.get(goods.entry_list()[number].key) == number }
   }
 }
 
@@ -246,20 +243,6 @@ proof fn sum_by_members(members: Map<Size, List<Size>>, labels: [Size], term: fn
     )
   }
 
-  prove every index in all {
-    term(index)
-      == entries.sum(entry => if labels.get(index) == entry.key { term(index) } else { 0 })
-  } by {
-    if entries.find_where(entry => entry.key == labels[index]) is some(at) {
-      sum_differs_at(
-        entries,
-        at,
-        entry => if labels.get(index) == entry.key { term(index) } else { 0 },
-        _ => 0,
-      )
-    }
-  }
-
   sum_by_rows_or_columns(
     entries,
     all,
@@ -296,25 +279,10 @@ proof fn one_group_has_the_demand(
     == entries.sum(entry => demand_from(whole.offers, entry.value, selection, good))
   prove every index in 0..labels.size { selected_amount(whole.offers, index, selection, good) >= 0 }
   prove every entry in entries { demand_from(whole.offers, entry.value, selection, good) >= 0 }
-  prove every at, entry in entries {
-    demand_from(whole.offers, entry.value, selection, good)
-      <= demand_in(whole.offers, selection, good)
-  } by {
-    sums.term_within_sum(
-      entries,
-      at,
-      each => demand_from(whole.offers, each.value, selection, good),
-    )
-  }
 
   prove every index in 0..labels.size {
     selected_amount(whole.offers, index, selection, good) == 0
       or needs_good(whole.offers[index].needs, good)
-  }
-
-  prove every entry in entries {
-    demand_from(whole.offers, entry.value, selection, good) == 0
-      or any index in entry.value { needs_good(whole.offers[index].needs, good) }
   }
 
   prove every most: Int {

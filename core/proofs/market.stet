@@ -68,7 +68,6 @@ proof fn restating_keeps_selections(
   require market.restates(goods, bids, sets)
   claim market.stands_for(goods, bids)
 
-  prove are_from(market.offers, bids)
   prove every selection: Selection {
     if selection.can_win(goods, bids) {
       market.allows(selection) and value_in(market.offers, selection) == selection.value(bids)
@@ -102,11 +101,6 @@ proof fn allows_winners(
   } by {
     prove every good in goods { amount_of(bid.bundle, good.name) <= good.quantity } by {
       amounts_are_not_negative(goods, bids, good.name)
-      sums.term_within_sum(range_list(0, bids.size), at, each => if selection.has(each) {
-        amount_at(bids, each, good.name)
-      } else {
-        0
-      })
     }
   }
 
@@ -114,19 +108,12 @@ proof fn allows_winners(
   prove every good in 0..goods.size {
     demand_in(offers, selection, good) <= market.supply[good]
   } by {
-    amounts_are_not_negative(goods, bids, goods[good].name)
     demands_agree(offers, bids, selection, good, goods[good].name)
   }
 
   prove every good in goods.size..market.supply.size {
     demand_in(offers, selection, good) <= 1
   } by {
-    prove every offer in offers {
-      amount_in(offer.needs, good) == if set_good(offer, bids, sets) == good { 1 } else { 0 }
-    } by {
-      amount_is_listed(offer.needs, market.supply.size, good)
-    }
-
     sums.lone_term(
       offers,
       offer => if selection.has(offer.position) { amount_in(offer.needs, good) } else { 0 },
@@ -155,7 +142,6 @@ proof fn allows_only_winners(
 
   offers = market.offers
   prove every number, good in goods { selection.demand(bids, good.name) <= good.quantity } by {
-    amounts_are_not_negative(goods, bids, good.name)
     demands_agree(offers, bids, selection, number, good.name)
   }
 
@@ -169,7 +155,6 @@ proof fn allows_only_winners(
     }
   } by {
     good = set_good(a, bids, sets)
-    prove every offer in offers { amount_in(offer.needs, good) >= 0 }
     sums.terms_within_sum(offers, i, j, offer => if selection.has(offer.position) {
       amount_in(offer.needs, good)
     } else {
@@ -258,7 +243,6 @@ pub proof fn granted_is_selection(market: Market, indexes: [Size]) {
 
   offers = market.offers
   all = range_list(0, offers.size)
-  prove every index in all { is_selected(offers, index, selection) == indexes.has(index) }
   sums.sum_by_key(
     indexes,
     index => index,
@@ -266,7 +250,6 @@ pub proof fn granted_is_selection(market: Market, indexes: [Size]) {
     index => market.value_at(index),
     index => selected_value(offers, index, selection),
   )
-  prove value_in(offers, selection) == all.sum(index => selected_value(offers, index, selection))
   prove every good in 0..market.supply.size {
     demand_in(offers, selection, good) == market.total_amount(indexes, good)
   } by {
@@ -284,22 +267,4 @@ pub proof fn granted_is_selection(market: Market, indexes: [Size]) {
 
 spec fn is_multiple(number: Int, of: Int) -> Bool {
   if of == 0 { number == 0 } else { number % of == 0 }
-}
-
-proof fn multiple_of_multiple(a: Int, b: Int, c: Int) {
-  require is_multiple(a, b), is_multiple(b, c)
-  claim is_multiple(a, c)
-
-  if b != 0 { prove a == a / b * (b / c) * c }
-}
-
-proof fn order_is_ignored(a: Market, b: Market) {
-  require a.supply == b.supply, is_permutation(a.offers, b.offers)
-  claim a.is_like(b)
-
-  prove every selection: Selection { a.allows(selection) == b.allows(selection) } by {
-    prove every good in 0..a.supply.size {
-      demand_in(a.offers, selection, good) == demand_in(b.offers, selection, good)
-    }
-  }
 }

@@ -47,15 +47,6 @@ spec fn has_lots(
     }
 }
 
-proof fn extending_keeps_values(whole: Market, before: Market) {
-  require extends(whole, before), allow_the_same(whole, before)
-  claim whole.is_like(before)
-
-  prove every selection: Selection {
-    value_in(whole.offers, selection) == value_in(before.offers, selection)
-  }
-}
-
 proof fn lots_keep_selections(whole: Market, before: Market, good: Int, lot: Int, spare: Int) {
   require before.is_valid(), 0 <= good < before.supply.size, 0 <= spare < lot
   require whole.supply == before.supply + [in_lots(before.supply[good], lot, spare)]

@@ -73,8 +73,6 @@ proof fn some_can_be_granted(market: Market, indexes: [Size], team: Size) {
   others = indexes.filter(index => market.offers[index].team != team)
   prove every good in 0..market.supply.size {
     market.total_amount(others, good) <= market.total_amount(indexes, good)
-  } by {
-    prove every index in indexes { market.amount_at(index, good) >= 0 }
   }
 }
 
@@ -87,22 +85,6 @@ proof fn completion_can_be_granted(market: Market, made: Choices, added: [Size],
   spec all = choices.accepted_in(made.decisions) + added
   claim is_answer(all, market, absent)
     and market.total_value(all) == made.value + market.total_value(added)
-
-  accepted = choices.accepted_in(made.decisions)
-  prove every index in accepted {
-    any decision in made.decisions { decision.offer == index and decision.is_accepted }
-  }
-
-  prove every good in 0..market.supply.size {
-    market.total_amount(accepted, good) == choices.taken_by(made.decisions, market, good)
-  }
-}
-
-proof fn all_offers_are_a_bound(market: Market, all: [Size]) {
-  require market.is_valid(), all.size == market.offers.size, every i, index in all { index == i }
-  claim market.is_upper_bound(market.total_value(all), none)
-
-  prove market.total_value(all) == market.offers.sum(offer => offer.value)
 }
 
 // The bound from prices holds for the whole branch, even when it's rounded down to the grain.
@@ -126,8 +108,6 @@ proof fn appraisal_bounds_branch(
     added = value_from(market.offers, open, selection)
     sums.sum_of_multiples(open, index => selected_value(market.offers, index, selection), grain)
     prove 0 <= added <= market.total_value(open)
-    prove added <= appraisal.total / appraisal.scale
-    prove added / grain <= most / grain
   }
 }
 
@@ -158,8 +138,9 @@ proof fn surpluses_force_choices(
       search.grain,
     )
     sums.sum_of_multiples(search.best, index => market.value_at(index), search.grain)
+
+    // Both values are multiples of the grain.
     prove value_in(market.offers, selection) >= search.best_value + search.grain
-    prove value_from(market.offers, open, selection) * appraisal.scale >= appraisal.scale * needed
   }
 }
 
