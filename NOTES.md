@@ -12,9 +12,11 @@
 1. A winner gets its whole bundle, once, and a loser gets nothing.
 2. No good is overcommitted, and what's reported as unused is exactly what's left.
 3. At most one bid wins from each set of alternatives.
-4. When the winners are called the best, no other selection is worth more.
+4. No selection is worth more than the upper bound. When the winners are called the best, no other
+   selection is worth more than they are.
 5. A cost to others is given only when all the searches behind it finished, and then it's exact.
 6. A cost to others is never negative, and never more than the winner's bid.
+7. Unless the steps run out, the winners are called the best and every cost is given.
 
 ## Other rules that a user would notice
 - A bid whose value is 0 never wins, even if its goods are spare.
@@ -27,3 +29,4 @@
   winners are settled.
 - The step limit is tested between pieces of work, so it can be passed by one piece. Reading the
   input and making a first greedy selection aren't counted, so a limit of 0 still gives winners.
+  Nor is the one last pass in which each unfinished group tightens its bound.

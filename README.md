@@ -75,6 +75,23 @@ A billion steps took 2 to 5 seconds on most of the auctions in bench/main.stet, 
 
 ## What's proved and what's tested
 
+The claims are on `pick`, in bundles.stet. They're about your own goods and bids, and hold for any
+step limit. core/selection.stet defines the words that they use, such as "best" and "exact".
+
+**Proved** of every call that returns or fails:
+- `pick` fails for the bad input that's listed above, and for nothing else.
+- No selection is worth more than `upper_bound`, which is at least `value`. So if `is_best()` is
+  true, no selection is worth more than the winners.
+- A cost that's given is exact. Its winner is in a best selection of the whole auction, and the cost
+  is the most that the others could win without it and its alternatives, less what they win beside
+  it. It's only worked out from two searches that have finished.
+- Unless all the steps were used, `is_best()` is true and every cost is given.
+- If any selection is worth more than 0, there's a winner. A bid of 0 never wins.
+- No counted piece of work starts once the steps are used up.
+
+None of that assumes anything about floating point, which only suggests prices and where to split.
+It does rely on the claims of Stet's own libraries.
+
 **Checked on every call.** The search's answer is checked against your own goods and bids, and a
 wrong one would panic. It's proved that any `Outcome` that's returned keeps these rules:
 - Each winner is one of your bids, listed once, and `value` is their total.
@@ -83,14 +100,15 @@ wrong one would panic. It's proved that any `Outcome` that's returned keeps thes
 - No two winners are alternatives.
 - A cost is never negative, and never more than the winner's bid.
 
-**Proved.**
-- `pick` fails for the bad input that's listed above, and for nothing else.
-- The bound from prices is never below what the remaining bids can really add, whatever errors
-  floating point made in the prices.
-- Counting a good in whole lots (five make only two pairs) never rules out amounts that fit.
-- The step that works out a cost is only given two searches that have no branches left.
+**Only tested.**
+- That `pick` doesn't panic, at that check or on an index or an overflow, and that a search finishes
+  if it's given enough steps. The tests compare it with trying every selection on small auctions,
+  with ties and extreme numbers, and with dynamic programming on auctions of up to 300 bids, each at
+  many step limits. They also run searches that have little or no memory for branches that are put
+  off, and one auction of a million bids.
+- That it does much with its steps: that unrelated groups are searched separately and share the
+  steps, and that a stopped search's `upper_bound` is a useful one. The proofs take each piece of
+  work's word for how many steps it took.
+- Which `InputError` a bad input gets, and the order of `unused`.
 
-**Only tested.** That the search uses those bounds rightly and comes to an end without a panic, and
-so that the winners are the best, the costs are exact and `upper_bound` holds. The tests compare it
-with trying every selection on small auctions, with ties, extreme numbers and many step limits, and
-with dynamic programming on auctions of up to 300 bids.
+How long a step takes, and how much memory is used, were only measured.
