@@ -90,7 +90,8 @@ step limit. core/selection.stet defines the words that they use, such as "best" 
 - No counted piece of work starts once the steps are used up.
 
 None of that assumes anything about floating point, which only suggests prices and where to split.
-It does rely on the claims of Stet's own libraries.
+It does rely on the claims of Stet's own libraries. Your project's first `stet prove` repeats part of
+these proofs, which takes about half a minute.
 
 **Checked on every call.** The search's answer is checked against your own goods and bids, and a
 wrong one would panic. It's proved that any `Outcome` that's returned keeps these rules:
@@ -110,5 +111,6 @@ wrong one would panic. It's proved that any `Outcome` that's returned keeps thes
   steps, and that a stopped search's `upper_bound` is a useful one. The proofs take each piece of
   work's word for how many steps it took.
 - Which `InputError` a bad input gets, and the order of `unused`.
+- That the example above builds, proves and runs in a project of its own.
 
 How long a step takes, and how much memory is used, were only measured.

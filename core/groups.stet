@@ -20,7 +20,11 @@ pub fn split(whole: Market) -> List<Market> {
   labels = group_labels(whole, scarce)
   members = indexes_below(whole.offers.size).group_by(index => labels[index])
   prove divides(members, whole.offers.size, labels)
-  groups = members.map((_, indexes) => group_of(whole, indexes, scarce))
+
+  // An importer's proof can't follow a `proved require` through `map`, so this is a loop.
+  var groups = List<Market>()
+  for _, indexes in members { groups.push(group_of(whole, indexes, scarce)) }
+
   proof groups_are_parts(groups, whole, scarce, labels, members)
   groups
 }
