@@ -86,6 +86,23 @@ test "pushing a team to its second choice costs it the difference" {
   expect names(picked) == ["second", "rival"] and costs(picked) == [0, 2]
 }
 
+// At each site, three teams clash in pairs. Each team would take a badge with either of its bids.
+test "a badge for every team doesn't tie unrelated sites together" {
+  var goods: List<Good> = [Good { name: "badge", quantity: 90 }], bids = List<Bid>()
+  for site in 0..30 {
+    for team in 0..3 {
+      (own, next) = ("{site}.{team}", "{site}.{(team + 1) % 3}")
+      goods.push(Good { name: own, quantity: 1 })
+      bids.push(bid("first {own}", 10, [own, next, "badge"], own))
+      bids.push(bid("second {own}", 1, ["badge"], own))
+    }
+  }
+
+  picked = pick(goods, bids, step_limit: 1_000_000)
+  expect picked.is_best() and picked.value == 30 * 12
+  expect picked.winners.all(winner => winner.cost_to_others == winner.value - 1)
+}
+
 test "with no steps, there's a greedy selection and no costs" {
   bids = [bid("all", 10, ["x", "y"]), bid("left", 6, ["x"]), bid("right", 6, ["y"])]
   picked = pick(one_each(["x", "y"]), bids, step_limit: 0)
