@@ -92,6 +92,27 @@ test "wherever the steps run out, what's reported is true" {
   }
 }
 
+// If the cable joined two groups, or was searched at all, the same steps wouldn't get as far.
+test "a good with enough for each team's largest request changes nothing, at any step limit" {
+  seed = each(0..60)
+  (goods, bids) = crowded_auction(seed, 1000, 1)
+  var rng = random.new(seed), cabled = copy bids, largest = Map<Text, Int>()
+  for edit bid in cabled {
+    (team, amount) = (bid.one_of else bid.name, rng.below(4))
+    largest[team] = max(largest.get(team) else 0, amount)
+    bid.bundle.push(("cable", amount))
+  }
+
+  enough = largest.values().sum()
+  for step_limit in [0, 300, 1000, 3000, 10_000, bundles.no_limit] {
+    plain = bundles.pick(goods, bids, step_limit)
+    outcome = bundles.pick(goods + [Good { name: "cable", quantity: enough }], cabled, step_limit)
+    expect outcome.winners == plain.winners and outcome.upper_bound == plain.upper_bound
+  }
+
+  expect_agreement(goods + [Good { name: "cable", quantity: enough - 1 }], cabled)
+}
+
 // Floating point can't tell the small numbers here from nothing, so its prices are poor.
 test "huge and tiny numbers in one auction agree with the model" {
   var rng = random.new(each(0..500))
