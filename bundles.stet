@@ -10,6 +10,7 @@ import ./core/contest { Contest }
 import ./core/groups
 import ./core/market { Market, has_position, value_in }
 import ./core/outcome { Verdict }
+import ./core/plenty
 import ./core/rounding
 import ./core/search
 import ./core/selection { is_exact_cost, is_upper_bound, value_at }
@@ -67,6 +68,7 @@ pub fn pick(goods: [Good], bids: [Bid], step_limit: StepLimit = no_limit) -> Out
   auction.validate(goods, bids)
   var market = Market.of(goods, bids)
   spec whole = market
+  plenty.drop_plentiful_needs(edit market, goods.size)
   rounding.add_implied_goods(edit market)
   parts = groups.split(market)
   var contests = parts.map(group => Contest(group))

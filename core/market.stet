@@ -29,6 +29,7 @@ data AlternativeSet { good: Size, team: Size }
 pub fn Market.of(goods: [Good], bids: [Bid]) -> Market {
   proved require auction.are_valid_goods(goods) and auction.are_valid_bids(bids, goods)
   claim result.is_valid() and result.stands_for(goods, bids)
+  claim result.limits_teams(goods.size)
 
   var supply = goods.map(good => good.quantity), good_numbers = Map<Text, Size>()
   for number, good in goods {
@@ -64,6 +65,7 @@ pub fn Market.of(goods: [Good], bids: [Bid]) -> Market {
 
   market = Market { supply, offers }
   proof restating_keeps_selections(market, goods, bids, sets)
+  proof sets_limit_teams(market, goods, bids, sets)
   market
 }
 
@@ -251,6 +253,25 @@ pub spec fn is_selected(offers: [Offer], index: Int, selection: Selection) -> Bo
 
 pub spec fn Market.allows(self, selection: Selection) -> Bool {
   every good in 0..@supply.size { demand_in(@offers, selection, good) <= @supply[good] }
+}
+
+// Even without the first `good_count` goods, the others keep a team from winning twice.
+pub spec fn Market.limits_teams(self, good_count: Size) -> Bool {
+  every selection: Selection {
+    if every good in good_count..@supply.size {
+      demand_in(@offers, selection, good) <= @supply[good]
+    } {
+      has_one_per_team(@offers, selection)
+    }
+  }
+}
+
+pub spec fn has_one_per_team(offers: [Offer], selection: Selection) -> Bool {
+  every i, a in offers {
+    every j, b in offers {
+      if selection.has(a.position) and selection.has(b.position) and a.team == b.team { i == j }
+    }
+  }
 }
 
 // The selection fits, and has none of the absent team's offers.

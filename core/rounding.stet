@@ -4,14 +4,12 @@
 part proofs/rounding
 
 import ./market { Market, Need, Offer, amount_in, demand_in, value_in }
+import ./requests { Request, are_requests, requests_by_good }
 import ./selection { Selection }
 
 // An amount gets a limit of its own if at least one in this many requests for the good asks for it.
 // That keeps the market from growing by more than the same factor.
 const common_among = 6
-
-// An offer's index, and how much of some good it needs.
-type Request = (Size, Int)
 
 pub fn add_implied_goods(edit whole: Market) {
   proved require whole.is_valid()
@@ -28,32 +26,6 @@ pub fn add_implied_goods(edit whole: Market) {
       add_lots(edit whole, good, wanted, lot)
     }
   }
-}
-
-fn requests_by_good(whole: Market) -> List<List<Request>> {
-  proved require whole.is_valid()
-  claim result.size == whole.supply.size
-  claim every good, wanted in result { are_requests(wanted, whole.offers, good) }
-
-  var requests = List.filled(whole.supply.size, List<Request>())
-  for index, offer in whole.offers {
-    invariant every good, wanted in requests { are_requests(wanted, whole.offers[..index], good) }
-
-    spec before = requests
-    for at, need in offer.needs {
-      invariant every good, wanted in requests {
-        if any i in 0..at { offer.needs[i].good == good } {
-          wanted == before[good] + [(index, amount_in(offer.needs, good))]
-        } else {
-          wanted == before[good]
-        }
-      }
-
-      requests[need.good].push((index, need.amount))
-    }
-  }
-
-  requests
 }
 
 // Adds one good, which is another one counted in lots.

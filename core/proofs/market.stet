@@ -145,21 +145,40 @@ proof fn allows_only_winners(
     demands_agree(offers, bids, selection, number, good.name)
   }
 
-  prove every i, a in offers {
-    every j, b in offers {
-      if selection.has(a.position)
-          and selection.has(b.position)
-          and are_one_team(bids, a.position, b.position) {
-        i == j
-      }
+  sets_limit_teams(market, goods, bids, sets)
+}
+
+proof fn sets_limit_teams(
+  market: Market,
+  goods: [Good],
+  bids: [Bid],
+  sets: Map<Text, AlternativeSet>,
+) {
+  require market.restates(goods, bids, sets)
+  claim market.limits_teams(goods.size)
+
+  offers = market.offers
+  prove every selection: Selection {
+    if every good in goods.size..market.supply.size { demand_in(offers, selection, good) <= 1 } {
+      has_one_per_team(offers, selection)
     }
   } by {
-    good = set_good(a, bids, sets)
-    sums.terms_within_sum(offers, i, j, offer => if selection.has(offer.position) {
-      amount_in(offer.needs, good)
-    } else {
-      0
-    })
+    prove every i, a in offers {
+      every j, b in offers {
+        if selection.has(a.position)
+            and selection.has(b.position)
+            and are_one_team(bids, a.position, b.position) {
+          i == j
+        }
+      }
+    } by {
+      good = set_good(a, bids, sets)
+      sums.terms_within_sum(offers, i, j, offer => if selection.has(offer.position) {
+        amount_in(offer.needs, good)
+      } else {
+        0
+      })
+    }
   }
 }
 

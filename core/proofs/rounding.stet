@@ -2,19 +2,6 @@
 
 part of rounding
 
-// These are the offers that need the good, in order, each with its amount.
-spec fn are_requests(wanted: [Request], offers: [Offer], good: Int) -> Bool {
-  (every request in wanted {
-    request.0 < offers.size and request.1 == amount_in(offers[request.0].needs, good)
-  })
-    and (every i in 0..wanted.size {
-      every j in 0..i { wanted[j].0 < wanted[i].0 }
-    })
-    and every index, offer in offers {
-      amount_in(offer.needs, good) == 0 or any request in wanted { request.0 == index }
-    }
-}
-
 // The market differs from the earlier one only by having more goods.
 spec fn extends(whole: Market, before: Market) -> Bool {
   before.supply.is_prefix_of(whole.supply)
