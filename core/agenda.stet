@@ -24,7 +24,7 @@ pub type Agenda {
   shelved: Heap<Branch> = Heap(),
 
   // How many more decisions the shelved branches may hold.
-  room: Int,
+  pub readonly room: Int,
 }
   claim is_heap(@shelved.items(), is_higher)
 

@@ -70,3 +70,34 @@ test "whatever the agenda's room, the bounds are true at every step and the cost
 
   expect contest.is_finished()
 }
+
+// Each offer is worth about what it takes, so prices rule out hardly any branch.
+fn hard_market(seed: Int) -> Market {
+  var rng = random.new(seed)
+  offers = List.filled_by(30, position => {
+    amount = rng.between(100_000_000, 200_000_000)
+    Offer {
+      position,
+      value: amount + rng.below(2),
+      team: position,
+      needs: [Need { good: 0, amount }],
+    }
+  })
+
+  Market { supply: [2_000_000_000], offers }
+}
+
+// Runs hard groups until the steps run out, and returns how many decisions each is left holding.
+fn held_by_groups(count: Size, step_limit: Int, room: Size) -> List<Int> {
+  var contests = List.filled_by(count, seed => {
+    market = hard_market(seed)
+    Contest { main: Search(market, room), market }
+  })
+
+  run_all(edit contests, step_limit)
+  contests.map(contest => room - contest.main.agenda.room)
+}
+
+test "forty hard groups hold less than five times what one may" {
+  expect held_by_groups(40, step_limit: 2_000_000, room: 500).sum() < 5 * 500
+}

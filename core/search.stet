@@ -39,7 +39,7 @@ pub type Search {
   split: Split? = none,
   history: History,
 
-  agenda: Agenda,
+  pub readonly agenda: Agenda,
 
   // The team that doesn't take part, if there is one.
   pub readonly absent: ProofOnly<Size?> = proof_only(none),
