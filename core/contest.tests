@@ -101,3 +101,14 @@ fn held_by_groups(count: Size, step_limit: Int, room: Size) -> List<Int> {
 test "forty hard groups hold less than five times what one may" {
   expect held_by_groups(40, step_limit: 2_000_000, room: 500).sum() < 5 * 500
 }
+
+type GroupCount = Size where 1 <= it <= 64
+
+test "what's held grows only with the logarithm of the groups, wherever the steps run out" (
+  count: GroupCount,
+  steps_each: u8,
+  room: u8,
+) {
+  held = held_by_groups(count, step_limit: 40 * count * steps_each, room: room)
+  expect held.all(amount => 0 <= amount <= room) and held.sum() <= count.bit_width() * room
+}
