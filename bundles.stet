@@ -60,7 +60,7 @@ pub fn pick(goods: [Good], bids: [Bid], step_limit: StepLimit = no_limit) -> Out
   }
 
   // It starts no work once its steps are used up, and doesn't give up before then.
-  claim before Contest.advance(_) { contest.steps_taken() < step_limit }
+  claim before Contest.advance(_, _) { contest.steps_taken() < step_limit }
   claim if succeeds and contest.steps_taken() < step_limit {
     result.is_best() and every winner in result.winners { winner.cost_to_others is not none }
   }

@@ -23,15 +23,15 @@ pub type Agenda {
   recent: List<Branch> = [],
   shelved: Heap<Branch> = Heap(),
 
-  // How many more decisions the shelved branches may hold.
-  pub readonly room: Int,
+  // How many decisions the shelved branches hold.
+  pub readonly held: Int = 0,
 }
   claim is_heap(@shelved.items(), is_higher)
 
-pub fn Agenda.new(room: Size) -> Agenda {
+pub fn Agenda.new() -> Agenda {
   claim result.is_empty()
 
-  Agenda { room }
+  Agenda {}
 }
 
 pub fn Agenda.is_empty(self) -> Bool {
@@ -61,8 +61,8 @@ pub fn Agenda.put_off(edit self, decisions: [Decision], split: Split, ceiling: I
 }
 
 // Removes the branch to resume after the current `decisions`, and drops any on the way that can't
-// beat `best_value`.
-pub fn Agenda.next(edit self, decisions: [Decision], best_value: Int) -> Branch? {
+// beat `best_value`. It shelves a branch only if they'd then hold at most `room` decisions.
+pub fn Agenda.next(edit self, decisions: [Decision], best_value: Int, room: Size) -> Branch? {
   spec could_resume = (old self).can_resume_from(decisions)
   claim if result is none { @is_empty() }
 
@@ -85,19 +85,21 @@ pub fn Agenda.next(edit self, decisions: [Decision], best_value: Int) -> Branch?
     invariant if could_resume { @can_resume_from(decisions) }
 
     if branch.ceiling <= best_value { continue }
-    if branch.depth >= @room { return branch }
+    if @held + branch.depth >= room { return branch }
 
-    @room -= branch.depth + 1
+    @held += branch.depth + 1
     @shelved.push(Branch { ..branch, depth: 0, replay: decisions[..branch.depth] }, is_higher)
   }
 
   while @shelved.pop(is_higher) is some(branch) {
     invariant @recent.is_empty() and @is_left_of(old self, best_value)
 
-    @room += branch.replay.size + 1
+    @held -= branch.replay.size + 1
     if branch.ceiling > best_value { return branch }
   }
 
+  // An empty heap keeps its memory, and a finished search is kept until every group is done.
+  @shelved = Heap()
   none
 }
 

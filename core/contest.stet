@@ -5,6 +5,9 @@ import ./market { Market, Offer }
 import ./outcome { Verdict }
 import ./search { Search }
 
+// This many decisions take 64 MB. A search that needs more goes on depth first.
+const default_room = 1 << 23
+
 pub type Contest {
   pub readonly market: Market,
   pub readonly main: Search,
@@ -37,11 +40,14 @@ pub fn Contest.new(take market: Market) -> Contest {
 
 // Advances the contests until they're all finished or the steps run out. They get equal shares, and
 // then share what's left over, so a hard group can't keep the easy ones from finishing.
-pub fn run_all(edit contests: List<Contest>, step_limit: Int) {
+//
+// Those that are waiting for more steps keep their branches. So the second unfinished one gets half
+// the `room`, the third a third and so on, which for a million of them adds up to 15 times as much.
+pub fn run_all(edit contests: List<Contest>, step_limit: Int, room: Size = default_room) {
   claim contests.size == old contests.size
   claim every i, contest in contests { contest.market == (old contests)[i].market }
 
-  claim before Contest.advance(_) { steps_taken() < step_limit }
+  claim before Contest.advance(_, _) { steps_taken() < step_limit }
   claim are_finished(contests) or steps_taken() >= step_limit
 
   var left = step_limit
@@ -52,13 +58,16 @@ pub fn run_all(edit contests: List<Contest>, step_limit: Int) {
     if unfinished == 0 { return }
 
     share = left.ceil_div(unfinished)
+    var waiting = 0
     for edit contest in contests {
       stop_at = max(left - share, 0)
       while left > stop_at and not contest.is_finished() {
         invariant left == step_limit - steps_taken()
 
-        left -= contest.advance()
+        left -= contest.advance(room / (waiting + 1))
       }
+
+      if not contest.is_finished() { waiting += 1 }
     }
   }
 
@@ -78,10 +87,10 @@ pub fn Contest.upper_bound(self) -> Int {
 fn Contest.is_finished(self) -> Bool { @main.is_finished() and @costs.size == @main.best.size }
 
 // Does a little more of an unfinished contest, and returns about how many steps it took.
-fn Contest.advance(edit self) -> Int {
+fn Contest.advance(edit self, room: Size) -> Int {
   claim @market == old @market
 
-  if not @main.is_finished() { return @main.advance(@market) }
+  if not @main.is_finished() { return @main.advance(@market, room) }
 
   winner = @market.offers[@main.best[@costs.size]]
   edit rerun = @rerun else {
@@ -89,7 +98,7 @@ fn Contest.advance(edit self) -> Int {
     return @market.size()
   }
 
-  if not rerun.is_finished() { return rerun.advance(@market) }
+  if not rerun.is_finished() { return rerun.advance(@market, room) }
   proof search.finished_search_is_best(rerun, @market)
   @costs.push(cost_to_others(winner.value, @main, rerun))
   @rerun = none

@@ -45,7 +45,8 @@ fn expect_true_bounds(search: Search, market: Market, most: Int) {
 // With no room the search is depth first, and with a little it goes back and forth between orders.
 test "whatever the agenda's room, the bounds are true at every step and the costs are exact" {
   market = crowded_market(each(0..12))
-  var contest = Contest { main: Search(market, room: each(0, 8, 30, 120, 1_000_000)), market }
+  room = each(0, 8, 30, 120, 1_000_000)
+  var contest = Contest { main: Search(market), market }
   most = most_without(market, none)
   while not contest.main.is_finished() {
     expect_true_bounds(contest.main, market, most)
@@ -53,7 +54,7 @@ test "whatever the agenda's room, the bounds are true at every step and the cost
     stopped.wind_up()
     expect_true_bounds(stopped.main, market, most)
     expect stopped.costs.is_empty()
-    _ = contest.advance()
+    _ = contest.advance(room)
   }
 
   expect contest.main.best_value == most and contest.upper_bound() == most
@@ -62,7 +63,7 @@ test "whatever the agenda's room, the bounds are true at every step and the cost
     most_for_others = most_without(market, winner.team)
     while contest.costs.size == at {
       if contest.rerun is some(rerun) { expect_true_bounds(rerun, market, most_for_others) }
-      _ = contest.advance()
+      _ = contest.advance(room)
     }
 
     expect contest.costs[at] == most_for_others - (most - winner.value)
@@ -91,11 +92,11 @@ fn hard_market(seed: Int) -> Market {
 fn held_by_groups(count: Size, step_limit: Int, room: Size) -> List<Int> {
   var contests = List.filled_by(count, seed => {
     market = hard_market(seed)
-    Contest { main: Search(market, room), market }
+    Contest { main: Search(market), market }
   })
 
-  run_all(edit contests, step_limit)
-  contests.map(contest => room - contest.main.agenda.room)
+  run_all(edit contests, step_limit, room)
+  contests.map(contest => contest.main.agenda.held)
 }
 
 test "forty hard groups hold less than five times what one may" {

@@ -16,9 +16,6 @@ import ./relaxation { Relaxation }
 import ./selection { Selection }
 import ./sums
 
-// This many decisions take 64 MB. A search that needs more goes on depth first.
-const default_room = 1 << 23
-
 pub type Search {
   // The most valuable selection so far.
   pub readonly best: List<Size> = [],
@@ -46,7 +43,7 @@ pub type Search {
 }
 
 // Starts from a greedy selection, so that there's an answer however soon the search stops.
-pub fn Search.new(market: Market, room: Size = default_room) -> Search {
+pub fn Search.new(market: Market) -> Search {
   proved require market.is_valid()
   claim result.is_sound(market) and result.absent is none
 
@@ -56,7 +53,7 @@ pub fn Search.new(market: Market, room: Size = default_room) -> Search {
     ceiling: market.value_of(indexes_below(market.offers.size)),
     relaxation: Relaxation(market),
     history: History(market.offers.size),
-    agenda: Agenda(room),
+    agenda: Agenda(),
   }
 
   search.complete_greedily(market, indexes_below(market.offers.size))
@@ -105,13 +102,14 @@ pub fn Search.is_finished(self) -> Bool { @ceiling <= @best_value and @agenda.is
 // No selection is worth more than this.
 pub fn Search.upper_bound(self) -> Int { max(@best_value, max(@ceiling, @agenda.ceiling())) }
 
-// Does one small piece of the search, and returns about how many steps it took.
-pub fn Search.advance(edit self, market: Market) -> Int {
+// Does one small piece of the search, and returns about how many steps it took. The branches that
+// it has put off get `room` for that many decisions.
+pub fn Search.advance(edit self, market: Market, room: Size) -> Int {
   proved require @is_sound(market)
   claim @is_sound(market) and @absent == old @absent
 
   if @ceiling <= @best_value {
-    @resume_another_branch(market)
+    @resume_another_branch(market, room)
   } else if @pricing is none {
     open = @choices.open_offers(market)
     @relaxation.restrict(open, @choices.left)
@@ -226,11 +224,11 @@ fn Search.split_branch(edit self, market: Market, open: [Size], estimate: F64) {
   @follow(market, split)
 }
 
-fn Search.resume_another_branch(edit self, market: Market) {
+fn Search.resume_another_branch(edit self, market: Market, room: Size) {
   proved require @is_sound(market) and @ceiling <= @best_value
   claim @is_sound(market) and @absent == old @absent
 
-  branch = @agenda.next(@choices.decisions, @best_value) else return
+  branch = @agenda.next(@choices.decisions, @best_value, room) else return
   prove is_put_off(branch, market, @absent)
   @choices.undo_to(market, branch.depth)
   for at, decision in branch.replay {

@@ -14,14 +14,14 @@ fn crowded_market(seed: Int) -> Market {
 fn finished(market: Market, room: Size) -> Search {
   proved require market.is_valid()
 
-  var search = Search(market, room)
-  while not search.is_finished() { _ = search.advance(market) }
+  var search = Search(market)
+  while not search.is_finished() { _ = search.advance(market, room) }
   search
 }
 
 test "the answer is the same when the agenda runs out of room" {
   market = crowded_market(each(0..10))
   search = finished(market, each(0, 60))
-  expect search.best_value == finished(market, default_room).best_value
+  expect search.best_value == finished(market, 1 << 23).best_value
   expect search.best_value == market.value_of(search.best)
 }
