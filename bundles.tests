@@ -160,3 +160,13 @@ test "a search that's stopped before its first split still gets a bound from its
   picked = pick(goods, bids, step_limit: 60_000)
   expect not picked.is_best() and picked.upper_bound < 20_000
 }
+
+// Each of these wants one "x", and they bid 1 to 60.
+fn sixty_small_bids() -> List<Bid> { List.filled_by(60, i => bid("b{i}", i + 1, ["x"])) }
+
+test "a huge value, given so that one bid is sure to win, doesn't stall the others" {
+  bids = [bid("sure", 10.pow(18), ["x"])] + sixty_small_bids()
+  picked = pick([Good { name: "x", quantity: 31 }], bids, step_limit: 1_000_000)
+  expect picked.is_best() and picked.value == 10.pow(18) + 1365
+  expect costs(picked).all(cost => cost == 30)
+}
