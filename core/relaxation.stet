@@ -12,7 +12,7 @@ import ./market { Market, indexes_below }
 
 const tolerance = 1e-9
 
-// Profits are at most 1, and the sign of a margin below this is rounding error.
+// The sign of a margin is rounding error if it's below this share of the largest open profit.
 const margin_tolerance = 1e-14
 
 data Variable {
@@ -280,12 +280,13 @@ fn Relaxation.exchange(edit self, row: Size, entering: Size, solved: [F64]) {
 // Works out the margins and the levels afresh from the basis.
 fn Relaxation.recompute(edit self) {
   prices = @row_prices()
+  noise = margin_tolerance * @largest_profit()
   var rest = copy @available
   for index in @free {
     edit variable = @variables[index]
     if variable.is_basic { continue }
     variable.margin = variable.profit - dot(variable.column, prices)
-    is_used = if variable.margin.abs() > margin_tolerance {
+    is_used = if variable.margin.abs() > noise {
       variable.margin > 0.0
     } else {
       variable.level > 0.5
@@ -297,6 +298,12 @@ fn Relaxation.recompute(edit self) {
 
   @inverse.solve(edit rest)
   for row, index in @basis { @variables[index].level = rest[row] }
+}
+
+fn Relaxation.largest_profit(self) -> F64 {
+  var largest = 0.0
+  for index in @free { largest = max(largest, @variables[index].profit) }
+  largest
 }
 
 fn Relaxation.row_prices(self) -> List<F64> {
