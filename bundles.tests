@@ -170,3 +170,10 @@ test "a huge value, given so that one bid is sure to win, doesn't stall the othe
   expect picked.is_best() and picked.value == 10.pow(18) + 1365
   expect costs(picked).all(cost => cost == 30)
 }
+
+test "a bid for nearly all of a large good doesn't stall those who share the rest" {
+  bids = [Bid { name: "bulk", value: 10_000, bundle: [("x", 1_000_000_000)] }] + sixty_small_bids()
+  picked = pick([Good { name: "x", quantity: 1_000_000_030 }], bids, step_limit: 1_000_000)
+  expect picked.is_best() and picked.value == 10_000 + 1365
+  expect costs(picked)[0] == 465 and costs(picked)[1..].all(cost => cost == 30)
+}
