@@ -31,3 +31,8 @@ fn expect_room_for_sure_winner(seed: Int, value: Int, amount: Int) {
 test "one value of any size leaves an auction easy" {
   expect_room_for_sure_winner(each(0..6), value: 10.pow(each(4..=18)), amount: 1)
 }
+
+test "one amount of any size leaves an auction easy, whatever its bid's value" {
+  value = each(10_000, 10.pow(18))
+  expect_room_for_sure_winner(each(0..3), value, amount: 10.pow(each(0..=18)))
+}
