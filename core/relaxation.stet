@@ -4,8 +4,8 @@
 // All that it returns is advice. Rounding errors here can slow the search, but can't make it wrong.
 //
 // There's a variable for the unused part of each good, and then one for each offer. Each good's row
-// is divided by its supply, so every variable lies between 0 and 1. Any basis can then be resumed
-// after the search has moved, by putting the other variables at whichever end they prefer.
+// is divided by at least what's left of it, so every variable lies between 0 and 1. Any basis can
+// then be resumed after the search has moved, by putting the others at whichever end they prefer.
 
 import ./inverse { Entry, Inverse, add_multiple, dot }
 import ./market { Market, indexes_below }
@@ -14,6 +14,9 @@ const tolerance = 1e-9
 
 // The sign of a margin is rounding error if it's below this share of the largest open profit.
 const margin_tolerance = 1e-14
+
+// An amount below this share of its good's unit is so near the tolerance that it may get no price.
+const faint = 1e-6
 
 data Variable {
   column: List<Entry>,
@@ -39,7 +42,9 @@ data Candidate { index: Size, distance: F64, strength: F64 }
 
 pub type Relaxation {
   variables: List<Variable>,
-  supply: List<F64>,
+
+  // The amount of each good, and the value, that count as 1.
+  units: List<F64>,
   value_unit: F64,
 
   // The share of each good that's left, and the variables whose limit isn't 0.
@@ -59,35 +64,80 @@ pub type Relaxation {
   steps_until_rebuild: Int = 0,
 }
 
-pub fn Relaxation.new(market: Market) -> Relaxation {
-  supply = market.supply.map(quantity => F64(quantity))
+pub fn Relaxation.new(market: Market) -> Relaxation { Relaxation.scaled_to(market, market.supply) }
+
+// Has units that suit what's `left`, with some room for the search to go back to where there's
+// more.
+pub fn Relaxation.scaled_to(market: Market, left: [Int]) -> Relaxation {
+  units = List.filled_by(left.size, good => {
+    min(F64(market.supply[good]), 32.0 * F64(max(left[good], 1)))
+  })
+
   value_unit = F64(market.offers.map(offer => offer.value).max() else 1)
 
-  var variables = List.filled_by(supply.size, row => {
+  var variables = List.filled_by(units.size, row => {
     Variable { column: [Entry { row, factor: 1.0 }], profit: 0.0, is_basic: true }
   })
 
   for offer in market.offers {
-    column = offer.needs.map(need => Entry {
-      row: need.good,
-      factor: F64(need.amount) / supply[need.good],
-    })
+    column =
+      offer.needs.map(need => Entry { row: need.good, factor: F64(need.amount) / units[need.good] })
 
     variables.push(Variable { column, profit: F64(offer.value) / value_unit, is_basic: false })
   }
 
-  basis = indexes_below(supply.size)
-  Relaxation { variables, supply, value_unit, basis, inverse: Inverse.identity() }
+  basis = indexes_below(units.size)
+  Relaxation { variables, units, value_unit, basis, inverse: Inverse.identity() }
+}
+
+// This is false if what's left of a good is more than its unit, or is so much less that a smaller
+// unit would show an amount that's now faint.
+pub fn Relaxation.suits(self, open: [Size], left: [Int]) -> Bool {
+  var is_any_low = false
+  for good, quantity in left {
+    if F64(quantity) > @units[good] { return false }
+    if quantity > 0 and @is_low(good, quantity) { is_any_low = true }
+  }
+
+  not is_any_low or not @faint_goods(open).any(good => @is_low(good, left[good]))
+}
+
+fn Relaxation.is_low(self, good: Size, quantity: Int) -> Bool {
+  F64(quantity) < @units[good] / 1024.0
+}
+
+// Returns the offer that takes the most of any good of which one of them needs a faint amount.
+pub fn Relaxation.dwarfing_offer(self, offers: [Size]) -> Size? {
+  goods = @faint_goods(offers)
+  var largest: Size? = none, most = faint
+  for offer in offers {
+    for entry in @variables[@units.size + offer].column {
+      if entry.factor > most and goods.has(entry.row) { (largest, most) = (offer, entry.factor) }
+    }
+  }
+
+  largest
+}
+
+fn Relaxation.faint_goods(self, offers: [Size]) -> Set<Size> {
+  var goods = Set<Size>()
+  for offer in offers {
+    for entry in @variables[@units.size + offer].column {
+      if entry.factor < faint { goods.add(entry.row) }
+    }
+  }
+
+  goods
 }
 
 // Starts on the problem of sharing what's `left` among the `open` offers.
 pub fn Relaxation.restrict(edit self, open: [Size], left: [Int]) {
   for index in @free { @variables[index].limit = 0.0 }
-  @free = indexes_below(@supply.size) + open.map(offer => @supply.size + offer)
+  @free = indexes_below(@units.size) + open.map(offer => @units.size + offer)
   for index in @free { @variables[index].limit = 1.0 }
 
   @free_size = @free.sum(index => 1 + @variables[index].column.size)
-  @available = List.filled_by(left.size, good => F64(left[good]) / @supply[good])
+  @available = List.filled_by(left.size, good => F64(left[good]) / @units[good])
   @pivots_left = 10 * @free.size
   @recompute()
 }
@@ -95,12 +145,12 @@ pub fn Relaxation.restrict(edit self, open: [Size], left: [Int]) {
 // The price of one of each good.
 pub fn Relaxation.prices(self) -> List<F64> {
   var prices = @row_prices()
-  for good in 0..prices.size { prices[good] *= @value_unit / @supply[good] }
+  for good in 0..prices.size { prices[good] *= @value_unit / @units[good] }
   prices
 }
 
 // How much of an open offer is accepted.
-pub fn Relaxation.fraction(self, offer: Size) -> F64 { @variables[@supply.size + offer].level }
+pub fn Relaxation.fraction(self, offer: Size) -> F64 { @variables[@units.size + offer].level }
 
 // Orders the open offers by how much of them is accepted. Equals keep their order.
 pub fn Relaxation.favorites_first(self, open: [Size]) -> List<Size> {

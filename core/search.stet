@@ -112,6 +112,11 @@ pub fn Search.advance(edit self, market: Market, room: Size) -> Int {
     @resume_another_branch(market, room)
   } else if @pricing is none {
     open = @choices.open_offers(market)
+    if not @relaxation.suits(open, @choices.left) {
+      @relaxation = Relaxation.scaled_to(market, @choices.left)
+      return market.size()
+    }
+
     @relaxation.restrict(open, @choices.left)
     @pricing = open
   } else if not (@looks_promising() and @relaxation.improve()) {
@@ -218,11 +223,22 @@ fn Search.split_branch(edit self, market: Market, open: [Size], estimate: F64) {
   claim @is_sound(market) and @absent == old @absent
 
   candidates = open.filter(offer => @choices.can_accept(market, offer))
-  offer = candidates.max_by(each => @history.score(each, @relaxation.fraction(each))) else return
+  offer = @offer_to_split(candidates) else return
   split = Split { offer, is_accepted: true, fraction: @relaxation.fraction(offer), bound: estimate }
   @agenda.put_off(@choices.decisions, Split { ..split, is_accepted: false }, @ceiling)
   @follow(market, split)
 }
+
+// If no fraction says where to split, the prices may have overlooked amounts that are tiny beside
+// another. They can be priced once that one is decided.
+fn Search.offer_to_split(self, candidates: [Size]) -> Size? {
+  claim if result is some(offer) { candidates.has(offer) }
+
+  best = try candidates.max_by(offer => @score(offer))
+  if @score(best) > 0.0 { best } else { @relaxation.dwarfing_offer(candidates) else best }
+}
+
+fn Search.score(self, offer: Size) -> F64 { @history.score(offer, @relaxation.fraction(offer)) }
 
 fn Search.resume_another_branch(edit self, market: Market, room: Size) {
   proved require @is_sound(market) and @ceiling <= @best_value
