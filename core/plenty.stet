@@ -22,11 +22,7 @@ pub fn drop_plentiful_needs(edit whole: Market, good_count: Size) {
   }
 
   spec before = whole
-  for at, edit offer in whole.offers {
-    invariant every i in 0..at { is_trimmed(whole.offers[i], before.offers[i], plentiful) }
-
-    drop_needs(edit offer, plentiful)
-  }
+  for edit offer in whole.offers { drop_needs(edit offer, plentiful) }
 
   proof dropping_keeps_selections(whole, before, plentiful, good_count)
 }

@@ -201,8 +201,6 @@ fn Search.decide_forced(edit self, market: Market, open: [Size], appraisal: Appr
   proof surpluses_force_choices(self, market, open, appraisal)
   slack = appraisal.total - appraisal.scale * (@best_value - @choices.value + @grain)
   for at, offer in open {
-    invariant @choices.is_valid(market)
-      and (old @choices.decisions).is_prefix_of(@choices.decisions)
     invariant every selection: Selection {
       if (old self).could_find(selection, market) { follows(selection, market, @choices.decisions) }
     }
