@@ -7,6 +7,10 @@
   aren't alternatives of each other count as different teams'.
 - **Which of two equally valuable selections wins?** The spec doesn't say. The same input always
   gives the same winners, but being listed first promises nothing.
+- **How large do values have to go?** The spec gives no range. They're refused if all of them,
+  losers included, add up to more than an Int holds. Below that every answer is right, but a search
+  with several competing values of 10^15 or more may never finish. The alternatives are to refuse
+  those too, or to work out prices more precisely and more slowly.
 
 ## Rules that must always hold
 1. A winner gets its whole bundle, once, and a loser gets nothing.
@@ -22,7 +26,9 @@
 - A bid whose value is 0 never wins, even if its goods are spare.
 - A bid for more of a good than exists just loses. It isn't an error.
 - An empty bundle is allowed, so a team can put a value on doing without.
-- Names and labels are compared exactly, so "Lens" isn't "lens".
+- Names and labels are compared exactly, so "Lens" isn't "lens". An empty label is a label like any
+  other, so bids that have one are all alternatives.
+- A negative step limit is the caller's mistake, and panics.
 - The searches behind a cost are those of the winner's own group. So a cost can be given while an
   unrelated group is unfinished and `is_best()` is false.
 - Unfinished groups share the steps equally. A group's costs are worked out one at a time, once its

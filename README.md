@@ -54,8 +54,9 @@ Values and quantities are whole numbers. `pick` fails with an `InputError` if on
 goods or two bids share a name, a bid asks for a good that isn't listed, or the values add up to
 more than an Int holds.
 
-## Time
+## Time and memory
 
+A good is scarce if there isn't enough for every team's largest request at once.
 Bids that don't compete for a scarce good, even through others, are split into groups. Each group is
 searched by branch and bound, with bounds from prices on the goods, and then once more for each of
 its winners. That can take exponential time, and without a `step_limit` it runs until it's done.
@@ -72,6 +73,14 @@ A billion steps took 2 to 5 seconds on most of the auctions in bench/main.stet, 
 | 30 teams with 3 alternatives each, 20 goods | Everything in 0.3 s |
 | 100 such teams, 30 goods | The best winners and 5 of 35 costs in 2 billion steps |
 | 100 such teams, 50 goods | Winners within 2.2% of the bound, and no costs, in 2 billion steps |
+| 1,000,000 bids that are all linked | A bound of 19 times the winners' value, and no costs, in 2 billion steps |
+
+Prices are estimated to about 15 digits. One huge value or amount among small ones is handled, but
+if several competing bids are each worth 10^15 or more, even 60 bids may never finish. Use a coarser
+unit for those. Bids whose values closely follow their large amounts of a good are also hard.
+
+A hard group keeps about 64 MB of branches to come back to. Each further group that's unfinished
+gets less, so 200 of them took 350 MB.
 
 ## What's proved and what's tested
 
@@ -108,9 +117,10 @@ wrong one would panic. It's proved that any `Outcome` that's returned keeps thes
   many step limits. They also run searches that have little or no memory for branches that are put
   off, and one auction of a million bids.
 - That it does much with its steps: that unrelated groups are searched separately and share the
-  steps, and that a stopped search's `upper_bound` is a useful one. The proofs take each piece of
-  work's word for how many steps it took.
+  steps, that one huge number doesn't stall a search, and that a small auction's `upper_bound` is
+  useful when it's stopped. The proofs take each piece of work's word for how many steps it took.
+- That the branches that are kept grow only with the logarithm of the number of unfinished groups.
 - Which `InputError` a bad input gets, and the order of `unused`.
 - That the example above builds, proves and runs in a project of its own.
 
-How long a step takes, and how much memory is used, were only measured.
+How long a step takes, and how many bytes are used, were only measured.
