@@ -11,7 +11,7 @@ pub data Bid {
   // The name of each good, and how many are wanted. If a good is named twice, the amounts add up.
   bundle: List<(Text, Int)>,
 
-  // Bids with the same label are one team's alternatives, and at most one of them wins.
+  // Bids with the same label are alternatives, and at most one of them wins.
   one_of: Text? = none,
 }
 

@@ -1,5 +1,5 @@
 fn offer_for(amount: Int, value: Int) -> Offer {
-  Offer { position: 0, value, team: 0, needs: [Need { good: 0, amount }] }
+  Offer { position: 0, value, set: 0, needs: [Need { good: 0, amount }] }
 }
 
 // Two of these fit in a supply of 4, and the best two are worth 17.

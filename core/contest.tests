@@ -1,15 +1,15 @@
 import random
 import ./market { Need, Offer, indexes_below }
 
-// Twelve teams have two alternatives each, and share five goods. Values follow the bundles' sizes,
+// Twelve sets of two alternatives share five goods. Values follow the bundles' sizes,
 // which makes for close contests and so for many branches.
 fn crowded_market(seed: Int) -> Market {
   var rng = random.new(seed)
   offers = List.filled_by(24, position => {
-    team = position / 2
+    set = position / 2
     needs = rng.sample(indexes_below(5), 3).map(good => Need { good, amount: rng.between(1, 4) })
     value = 20 * needs.sum(need => need.amount) + rng.below(15)
-    Offer { position, value, team, needs: needs + [Need { good: 5 + team, amount: 1 }] }
+    Offer { position, value, set, needs: needs + [Need { good: 5 + set, amount: 1 }] }
   })
 
   Market { supply: List.filled(5, 9) + List.filled(12, 1), offers }
@@ -28,9 +28,9 @@ fn most_from(offers: [Offer], edit left: List<Int>) -> Int {
   most
 }
 
-fn most_without(market: Market, team: Size?) -> Int {
+fn most_without(market: Market, set: Size?) -> Int {
   var left = copy market.supply
-  most_from(market.offers.filter(offer => offer.team != team), edit left)
+  most_from(market.offers.filter(offer => offer.set != set), edit left)
 }
 
 fn expect_true_bounds(search: Search, market: Market, most: Int) {
@@ -60,7 +60,7 @@ test "whatever the agenda's room, the bounds are true at every step and the cost
   expect contest.main.best_value == most and contest.upper_bound() == most
   for at, index in copy contest.main.best {
     winner = market.offers[index]
-    most_for_others = most_without(market, winner.team)
+    most_for_others = most_without(market, winner.set)
     while contest.costs.size == at {
       if contest.rerun is some(rerun) { expect_true_bounds(rerun, market, most_for_others) }
       _ = contest.advance(room)
@@ -80,7 +80,7 @@ fn hard_market(seed: Int) -> Market {
     Offer {
       position,
       value: amount + rng.below(2),
-      team: position,
+      set: position,
       needs: [Need { good: 0, amount }],
     }
   })

@@ -4,7 +4,7 @@
 part proofs/market
 
 import ./auction { Bid, Good, amount_of }
-import ./selection { Selection, amount_at, are_one_team, value_at }
+import ./selection { Selection, amount_at, are_one_set, value_at }
 import ./sums
 
 pub data Need { good: Size, amount: Int }
@@ -15,8 +15,8 @@ pub data Offer {
   position: Size,
   value: Int,
 
-  // Offers have the same team only if they're alternatives.
-  team: Size,
+  // Its set of alternatives, named for one of their positions. A bid with none is a set by itself.
+  set: Size,
 
   // Each amount is positive, and no good appears twice.
   needs: List<Need>,
@@ -24,12 +24,12 @@ pub data Offer {
 
 pub data Market { supply: List<Int>, offers: List<Offer> }
 
-data AlternativeSet { good: Size, team: Size }
+data AlternativeSet { good: Size, name: Size }
 
 pub fn Market.of(goods: [Good], bids: [Bid]) -> Market {
   proved require auction.are_valid_goods(goods) and auction.are_valid_bids(bids, goods)
   claim result.is_valid() and result.stands_for(goods, bids)
-  claim result.limits_teams(goods.size)
+  claim result.limits_sets(goods.size)
 
   var supply = goods.map(good => good.quantity), good_numbers = Map<Text, Size>()
   for number, good in goods {
@@ -52,20 +52,20 @@ pub fn Market.of(goods: [Good], bids: [Bid]) -> Market {
 
     if bid.value == 0 { continue }
     var needs = needs_of(bid, goods, good_numbers) else continue
-    var team = position
+    var set = position
     if bid.one_of is some(label) {
-      set = sets.get_or_insert(label, AlternativeSet { good: supply.size, team })
-      if set.good == supply.size { supply.push(1) }
-      needs.push(Need { good: set.good, amount: 1 })
-      team = set.team
+      shared = sets.get_or_insert(label, AlternativeSet { good: supply.size, name: position })
+      if shared.good == supply.size { supply.push(1) }
+      needs.push(Need { good: shared.good, amount: 1 })
+      set = shared.name
     }
 
-    offers.push(Offer { position, value: bid.value, team, needs })
+    offers.push(Offer { position, value: bid.value, set, needs })
   }
 
   market = Market { supply, offers }
   proof restating_keeps_selections(market, goods, bids, sets)
-  proof sets_limit_teams(market, goods, bids, sets)
+  proof sets_are_limited(market, goods, bids, sets)
   market
 }
 
@@ -255,29 +255,29 @@ pub spec fn Market.allows(self, selection: Selection) -> Bool {
   every good in 0..@supply.size { demand_in(@offers, selection, good) <= @supply[good] }
 }
 
-// Even without the first `good_count` goods, the others keep a team from winning twice.
-pub spec fn Market.limits_teams(self, good_count: Size) -> Bool {
+// Even without the first `good_count` goods, the others keep a set from winning twice.
+pub spec fn Market.limits_sets(self, good_count: Size) -> Bool {
   every selection: Selection {
     if every good in good_count..@supply.size {
       demand_in(@offers, selection, good) <= @supply[good]
     } {
-      has_one_per_team(@offers, selection)
+      has_one_per_set(@offers, selection)
     }
   }
 }
 
-pub spec fn has_one_per_team(offers: [Offer], selection: Selection) -> Bool {
+pub spec fn has_one_per_set(offers: [Offer], selection: Selection) -> Bool {
   every i, a in offers {
     every j, b in offers {
-      if selection.has(a.position) and selection.has(b.position) and a.team == b.team { i == j }
+      if selection.has(a.position) and selection.has(b.position) and a.set == b.set { i == j }
     }
   }
 }
 
-// The selection fits, and has none of the absent team's offers.
+// The selection fits, and has none of the absent set's offers.
 pub spec fn Market.admits(self, selection: Selection, absent: Size?) -> Bool {
   @allows(selection)
-    and every offer in @offers { offer.team != absent or not selection.has(offer.position) }
+    and every offer in @offers { offer.set != absent or not selection.has(offer.position) }
 }
 
 pub spec fn Market.is_upper_bound(self, bound: Int, absent: Size?) -> Bool {
@@ -303,7 +303,7 @@ pub spec fn Market.selection_of(self, indexes: [Size]) -> Selection {
   }
 }
 
-// The market has the auction's selections and no others, with the same values and teams.
+// The market has the auction's selections and no others, with the same values and sets.
 pub spec fn Market.stands_for(self, goods: [Good], bids: [Bid]) -> Bool {
   are_from(@offers, bids)
     and (every selection: Selection {
@@ -322,7 +322,7 @@ pub spec fn are_from(offers: [Offer], bids: [Bid]) -> Bool {
   })
     and every a in offers {
       every b in offers {
-        (a.team == b.team) == are_one_team(bids, a.position, b.position)
+        (a.set == b.set) == are_one_set(bids, a.position, b.position)
       }
     }
 }
@@ -346,5 +346,5 @@ pub spec fn are_among(offers: [Offer], others: [Offer]) -> Bool {
 }
 
 pub spec fn Offer.is_same_bid(self, other: Offer) -> Bool {
-  @position == other.position and @value == other.value and @team == other.team
+  @position == other.position and @value == other.value and @set == other.set
 }

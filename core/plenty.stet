@@ -1,17 +1,17 @@
-// Takes the goods that can't run out off the offers, so that they tie no groups together. A team
-// wins at most once, so of all its requests for a good, only the largest counts.
+// Takes the goods that can't run out off the offers, so that they tie no groups together. A set of
+// alternatives wins at most once, so of all its requests for a good, only the largest counts.
 
 part proofs/plenty
 
-import ./market { Market, Offer, amount_in, demand_in, has_one_per_team, selected_amount, value_in }
+import ./market { Market, Offer, amount_in, demand_in, has_one_per_set, selected_amount, value_in }
 import ./requests { Request, are_requests, requests_by_good }
 import ./selection { Selection }
 import ./sums
 
 // Only the caller's goods are dropped, which are the first `good_count`. The others are what keeps
-// a team from winning twice.
+// a set from winning twice.
 pub fn drop_plentiful_needs(edit whole: Market, good_count: Size) {
-  proved require whole.is_valid() and whole.limits_teams(good_count)
+  proved require whole.is_valid() and whole.limits_sets(good_count)
   claim whole.is_valid() and whole.is_like(old whole)
 
   var plentiful = List<Bool>()
@@ -41,7 +41,7 @@ fn is_plentiful(whole: Market, good: Size, wanted: [Request]) -> Bool {
   for at, (index, amount) in wanted {
     invariant covers(largest, wanted[..at], whole.offers)
 
-    edit most = largest.get_or_insert(whole.offers[index].team, 0)
+    edit most = largest.get_or_insert(whole.offers[index].set, 0)
     most = max(most, amount)
   }
 

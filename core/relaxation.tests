@@ -3,7 +3,7 @@ import ./bound
 import ./market { Need, Offer }
 
 fn offer(value: Int, needs: [(Size, Int)]) -> Offer {
-  Offer { position: 0, value, team: 0, needs: needs.map(((good, amount)) => Need { good, amount }) }
+  Offer { position: 0, value, set: 0, needs: needs.map(((good, amount)) => Need { good, amount }) }
 }
 
 fn Relaxation.solve(edit self, open: [Size], left: [Int]) {

@@ -4,7 +4,7 @@ fn with_implied_goods(supply: Int, amounts: [Int]) -> Market {
   offers = List.filled_by(amounts.size, position => Offer {
     position,
     value: 1,
-    team: position,
+    set: position,
     needs: [Need { good: 0, amount: amounts[position] }],
   })
 

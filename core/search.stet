@@ -38,7 +38,7 @@ pub type Search {
 
   pub readonly agenda: Agenda,
 
-  // The team that doesn't take part, if there is one.
+  // The set that doesn't take part, if there is one.
   pub readonly absent: ProofOnly<Size?> = proof_only(none),
 }
 
@@ -61,25 +61,25 @@ pub fn Search.new(market: Market) -> Search {
   search
 }
 
-// Starts a search of the same market in which a team doesn't take part. The other winners still
+// Starts a search of the same market in which a set doesn't take part. The other winners still
 // fit, so they're the selection to beat, and nothing can beat what this search found.
-pub fn Search.without_team(self, market: Market, team: Size) -> Search {
+pub fn Search.without_set(self, market: Market, set: Size) -> Search {
   proved require @is_finished() and @is_sound(market) and @absent is none
-  claim result.is_sound(market) and result.absent == team
+  claim result.is_sound(market) and result.absent == set
 
   var choices = Choices(market)
   for index, offer in market.offers {
     invariant every decision in choices.decisions {
       decision.offer < index
         and not decision.is_accepted
-        and market.offers[decision.offer].team == team
+        and market.offers[decision.offer].set == set
     }
 
-    if offer.team == team { choices.decide(market, index, is_accepted: false) }
+    if offer.set == set { choices.decide(market, index, is_accepted: false) }
   }
 
-  best = @best.filter(offer => market.offers[offer].team != team)
-  proof some_can_be_granted(market, @best, team)
+  best = @best.filter(offer => market.offers[offer].set != set)
+  proof some_can_be_granted(market, @best, set)
 
   // This is why the new search can start with such a low ceiling.
   proof finished_search_is_best(self, market)
@@ -92,7 +92,7 @@ pub fn Search.without_team(self, market: Market, team: Size) -> Search {
     relaxation: @relaxation,
     history: @history,
     agenda: @agenda,
-    absent: proof_only(team),
+    absent: proof_only(set),
   }
 }
 

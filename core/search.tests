@@ -5,7 +5,7 @@ fn crowded_market(seed: Int) -> Market {
   var rng = random.new(seed)
   offers = List.filled_by(30, position => {
     needs = rng.sample(indexes_below(8), 3).map(good => Need { good, amount: rng.between(1, 3) })
-    Offer { position, value: rng.between(50, 100), team: position, needs }
+    Offer { position, value: rng.between(50, 100), set: position, needs }
   })
 
   Market { supply: List.filled(8, 7), offers }

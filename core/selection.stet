@@ -22,7 +22,7 @@ pub spec fn Selection.demand(self, bids: [Bid], good: Text) -> Int {
 pub spec fn Selection.can_win(self, goods: [Good], bids: [Bid]) -> Bool {
   (every good in goods { @demand(bids, good.name) <= good.quantity }) and every a in 0..bids.size {
     every b in 0..bids.size {
-      if @has(a) and @has(b) and are_one_team(bids, a, b) { a == b }
+      if @has(a) and @has(b) and are_one_set(bids, a, b) { a == b }
     }
   }
 }
@@ -38,7 +38,7 @@ pub spec fn is_upper_bound(bound: Int, goods: [Good], bids: [Bid]) -> Bool {
 pub spec fn Selection.can_win_without(self, goods: [Good], bids: [Bid], absent: Size?) -> Bool {
   @can_win(goods, bids)
     and if absent is some(position) {
-      every at in 0..bids.size { not (@has(at) and are_one_team(bids, position, at)) }
+      every at in 0..bids.size { not (@has(at) and are_one_set(bids, position, at)) }
     }
 }
 
@@ -60,7 +60,7 @@ pub spec fn is_exact_cost(cost: Int, position: Size, goods: [Good], bids: [Bid])
 }
 
 // These are the same bid, or are alternatives.
-pub spec fn are_one_team(bids: [Bid], a: Int, b: Int) -> Bool {
+pub spec fn are_one_set(bids: [Bid], a: Int, b: Int) -> Bool {
   0 <= a < bids.size
     and 0 <= b < bids.size
     and (a == b or (bids[a].one_of is not none and bids[a].one_of == bids[b].one_of))

@@ -22,7 +22,7 @@ spec fn numbers_sets(
   good_count: Int,
 ) -> Bool {
   (every label, set in sets {
-    goods.size <= set.good < good_count and set.team < bids.size and bids[set.team].one_of == label
+    goods.size <= set.good < good_count and set.name < bids.size and bids[set.name].one_of == label
   })
     and every label, set in sets {
       every other_label, other in sets { set.good != other.good or label == other_label }
@@ -42,9 +42,9 @@ spec fn restates(
       amount_in(offer.needs, number) == amount_of(bid.bundle, good.name)
     })
     and match bid.one_of {
-      none => offer.team == offer.position and every need in offer.needs { need.good < goods.size }
+      none => offer.set == offer.position and every need in offer.needs { need.good < goods.size }
       some(label) => sets.get(label) is some(set)
-        and offer.team == set.team
+        and offer.set == set.name
         and amount_in(offer.needs, set.good) == 1
         and every need in offer.needs { need.good < goods.size or need.good == set.good }
     }
@@ -145,29 +145,29 @@ proof fn allows_only_winners(
     demands_agree(offers, bids, selection, number, good.name)
   }
 
-  sets_limit_teams(market, goods, bids, sets)
+  sets_are_limited(market, goods, bids, sets)
 }
 
-proof fn sets_limit_teams(
+proof fn sets_are_limited(
   market: Market,
   goods: [Good],
   bids: [Bid],
   sets: Map<Text, AlternativeSet>,
 ) {
   require market.restates(goods, bids, sets)
-  claim market.limits_teams(goods.size)
+  claim market.limits_sets(goods.size)
 
   offers = market.offers
   prove every selection: Selection {
     if every good in goods.size..market.supply.size { demand_in(offers, selection, good) <= 1 } {
-      has_one_per_team(offers, selection)
+      has_one_per_set(offers, selection)
     }
   } by {
     prove every i, a in offers {
       every j, b in offers {
         if selection.has(a.position)
             and selection.has(b.position)
-            and are_one_team(bids, a.position, b.position) {
+            and are_one_set(bids, a.position, b.position) {
           i == j
         }
       }

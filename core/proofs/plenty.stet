@@ -4,7 +4,7 @@ part of plenty
 
 spec fn never_runs_out(whole: Market, good: Int) -> Bool {
   0 <= good < whole.supply.size and every selection: Selection {
-    if has_one_per_team(whole.offers, selection) {
+    if has_one_per_set(whole.offers, selection) {
       demand_in(whole.offers, selection, good) <= whole.supply[good]
     }
   }
@@ -16,11 +16,11 @@ spec fn are_plentiful(plentiful: [Bool], whole: Market, good_count: Int) -> Bool
   }
 }
 
-// No request is above its team's amount.
+// No request is above its set's amount.
 spec fn covers(largest: Map<Size, Int>, wanted: [Request], offers: [Offer]) -> Bool {
   (every _, amount in largest { amount >= 0 }) and every request in wanted {
     request.0 < offers.size
-      and largest.get(offers[request.0].team) is some(most)
+      and largest.get(offers[request.0].set) is some(most)
       and request.1 <= most
   }
 }
@@ -32,12 +32,8 @@ spec fn is_trimmed(offer: Offer, before: Offer, plentiful: [Bool]) -> Bool {
   }
 }
 
-spec fn amount_for(team: Size, offer: Offer, selection: Selection, good: Int) -> Int {
-  if offer.team == team and selection.has(offer.position) {
-    amount_in(offer.needs, good)
-  } else {
-    0
-  }
+spec fn amount_for(set: Size, offer: Offer, selection: Selection, good: Int) -> Int {
+  if offer.set == set and selection.has(offer.position) { amount_in(offer.needs, good) } else { 0 }
 }
 
 proof fn largest_bound_demand(
@@ -48,24 +44,24 @@ proof fn largest_bound_demand(
 ) {
   require covers(largest, wanted, offers), are_requests(wanted, offers, good)
 
-  spec teams = largest.entry_list()
+  spec sets = largest.entry_list()
   claim every selection: Selection {
-    if has_one_per_team(offers, selection) {
-      demand_in(offers, selection, good) <= teams.sum(team => team.value)
+    if has_one_per_set(offers, selection) {
+      demand_in(offers, selection, good) <= sets.sum(set => set.value)
     }
   } by {
-    // The demand is added up team by team, and each team's comes from one offer.
+    // The demand is added up set by set, and each set's comes from one offer.
     sum_by_rows_or_columns(
-      teams,
+      sets,
       offers,
-      (team, offer) => amount_for(team.key, offer, selection, good),
-      team => offers.sum(offer => amount_for(team.key, offer, selection, good)),
+      (set, offer) => amount_for(set.key, offer, selection, good),
+      set => offers.sum(offer => amount_for(set.key, offer, selection, good)),
       offer => if selection.has(offer.position) { amount_in(offer.needs, good) } else { 0 },
     )
-    prove every team in teams {
-      offers.sum(offer => amount_for(team.key, offer, selection, good)) <= team.value
+    prove every set in sets {
+      offers.sum(offer => amount_for(set.key, offer, selection, good)) <= set.value
     } by {
-      sums.lone_term(offers, offer => amount_for(team.key, offer, selection, good), team.value)
+      sums.lone_term(offers, offer => amount_for(set.key, offer, selection, good), set.value)
     }
   }
 }
@@ -77,7 +73,7 @@ proof fn dropping_keeps_selections(
   good_count: Size,
 ) {
   require before.is_valid(),
-    before.limits_teams(good_count),
+    before.limits_sets(good_count),
     are_plentiful(plentiful, before, good_count)
   require whole.supply == before.supply, plentiful.size == before.supply.size
   require whole.offers.size == before.offers.size

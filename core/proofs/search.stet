@@ -3,7 +3,7 @@
 part of search
 
 // The best selection and the decisions of every branch fit in the market, and leave out the absent
-// team.
+// set.
 spec fn Search.is_consistent(self, market: Market) -> Bool {
   market.is_valid()
     and divides_values(@grain, market)
@@ -47,13 +47,13 @@ spec fn divides_values(grain: Int, market: Market) -> Bool {
 }
 
 spec fn is_answer(indexes: [Size], market: Market, absent: Size?) -> Bool {
-  market.can_grant(indexes) and every index in indexes { market.offers[index].team != absent }
+  market.can_grant(indexes) and every index in indexes { market.offers[index].set != absent }
 }
 
-// Each of the team's offers has been decided, and none was accepted.
-spec fn rejects(path: [Decision], market: Market, team: Size?) -> Bool {
+// Each of the set's offers has been decided, and none was accepted.
+spec fn rejects(path: [Decision], market: Market, set: Size?) -> Bool {
   every index, offer in market.offers {
-    if offer.team == team {
+    if offer.set == set {
       any decision in path { decision.offer == index and not decision.is_accepted }
     }
   }
@@ -66,11 +66,11 @@ spec fn is_put_off(branch: Branch, market: Market, absent: Size?) -> Bool {
     and not branch.split.is_accepted
 }
 
-proof fn some_can_be_granted(market: Market, indexes: [Size], team: Size) {
+proof fn some_can_be_granted(market: Market, indexes: [Size], set: Size) {
   require market.is_valid(), market.can_grant(indexes)
-  claim is_answer(indexes.filter(index => market.offers[index].team != team), market, team)
+  claim is_answer(indexes.filter(index => market.offers[index].set != set), market, set)
 
-  others = indexes.filter(index => market.offers[index].team != team)
+  others = indexes.filter(index => market.offers[index].set != set)
   prove every good in 0..market.supply.size {
     market.total_amount(others, good) <= market.total_amount(indexes, good)
   }
