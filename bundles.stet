@@ -18,6 +18,7 @@ import ./core/sums
 
 pub type Good = auction.Good
 pub type Bid = auction.Bid
+pub type Team = auction.Team
 pub type InputError = auction.InputError
 pub type Outcome = outcome.Outcome
 pub type Winner = outcome.Winner
@@ -33,9 +34,13 @@ pub const no_limit: StepLimit = Int.max_value()
 // A hard auction can take longer than anyone would wait, so give a `step_limit` for bids that you
 // don't control. If it's reached, the winners are the best that were found, `is_best` says whether
 // they're known to be the best of all, and the costs that weren't finished are none.
-pub fn pick(goods: [Good], bids: [Bid], step_limit: StepLimit = no_limit) -> Outcome
-    fails InputError {
-  claim succeeds == (auction.are_valid_goods(goods) and auction.are_valid_bids(bids, goods))
+pub fn pick(
+  goods: [Good],
+  bids: [Bid],
+  step_limit: StepLimit = no_limit,
+  teams: [Team] = [],
+) -> Outcome fails InputError {
+  claim succeeds == auction.is_valid(goods, bids, teams)
   claim if succeeds { outcome.are_distinct_bids(result.winners, bids) }
   claim if succeeds {
     outcome.accounts_for_goods(result.unused, result.winners, goods, bids)
@@ -65,7 +70,7 @@ pub fn pick(goods: [Good], bids: [Bid], step_limit: StepLimit = no_limit) -> Out
     result.is_best() and every winner in result.winners { winner.cost_to_others is not none }
   }
 
-  auction.validate(goods, bids)
+  auction.validate(goods, bids, teams)
   var market = Market.of(goods, bids)
   spec whole = market
   plenty.drop_plentiful_needs(edit market, goods.size)

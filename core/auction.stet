@@ -1,4 +1,4 @@
-// The goods and bids that a caller gives, and what makes them acceptable.
+// The goods, bids and teams that a caller gives, and what makes them acceptable.
 
 pub data Good { name: Text, quantity: Int }
 
@@ -13,6 +13,19 @@ pub data Bid {
 
   // Bids with the same label are alternatives, and at most one of them wins.
   one_of: Text? = none,
+
+  // The name of the team that makes the bid. Alternatives have to name the same one, or all none.
+  team: Text? = none,
+}
+
+pub data Team {
+  name: Text,
+
+  // The most bids that it may win.
+  limit: Int? = none,
+
+  // The name of a good, and the most of it that the team's winners may hold together.
+  quotas: List<(Text, Int)> = [],
 }
 
 pub type InputError =
@@ -23,6 +36,13 @@ pub type InputError =
   | unknown_good(bid: Text, good: Text)
   | negative_amount(bid: Text, good: Text)
   | values_too_large
+  | repeated_team(Text)
+  | negative_limit(Text)
+  | unknown_quota_good(team: Text, good: Text)
+  | negative_quota(team: Text, good: Text)
+  | repeated_quota(team: Text, good: Text)
+  | unknown_team(bid: Text, team: Text)
+  | mixed_alternatives(label: Text, bid: Text)
 
 InputError is Shown {
   fn text(self) -> Text {
@@ -34,12 +54,21 @@ InputError is Shown {
       :unknown_good(bid, good) => "bid '{bid}' asks for '{good}', which isn't one of the goods"
       :negative_amount(bid, good) => "bid '{bid}' asks for a negative amount of '{good}'"
       :values_too_large => "the bids' values add up to more than {Int.max_value()}"
+      :repeated_team(team) => "two teams are named '{team}'"
+      :negative_limit(team) => "the limit of team '{team}' is negative"
+      :unknown_quota_good(team, good) =>
+        "team '{team}' has a quota for '{good}', which isn't one of the goods"
+      :negative_quota(team, good) => "team '{team}' has a negative quota for '{good}'"
+      :repeated_quota(team, good) => "team '{team}' has two quotas for '{good}'"
+      :unknown_team(bid, team) => "bid '{bid}' names '{team}', which isn't one of the teams"
+      :mixed_alternatives(label, bid) =>
+        "bid '{bid}' doesn't have the same team as the other alternatives labeled '{label}'"
     }
   }
 }
 
-pub fn validate(goods: [Good], bids: [Bid]) fails InputError {
-  claim succeeds == (are_valid_goods(goods) and are_valid_bids(bids, goods))
+pub fn validate(goods: [Good], bids: [Bid], teams: [Team] = []) fails InputError {
+  claim succeeds == is_valid(goods, bids, teams)
 
   var good_names = Set<Text>()
   for at, good in goods {
@@ -69,6 +98,65 @@ pub fn validate(goods: [Good], bids: [Bid]) fails InputError {
       if amount < 0 { fail :negative_amount(bid.name, good) }
     }
   }
+
+  validate_teams(teams, good_names, proof_only(goods))
+  validate_members(bids, teams)
+}
+
+fn validate_teams(teams: [Team], good_names: Set<Text>, goods: ProofOnly<List<Good>>)
+    fails InputError {
+  proved require every name: Text { good_names.has(name) == has_good(goods, name) }
+  claim succeeds == are_valid_teams(teams, goods)
+
+  var team_names = Set<Text>()
+  for at, team in teams {
+    invariant are_valid_teams(teams[..at], goods)
+    invariant every name: Text { team_names.has(name) == has_team(teams[..at], name) }
+
+    if not team_names.add(team.name) { fail :repeated_team(team.name) }
+    if team.limit is some(limit) and limit < 0 { fail :negative_limit(team.name) }
+
+    var limited = Set<Text>()
+    for line, (good, most) in team.quotas {
+      invariant are_valid_quotas(team.quotas[..line], goods)
+      invariant every name: Text {
+        limited.has(name) == any i in 0..line { team.quotas[i].0 == name }
+      }
+
+      if not good_names.has(good) { fail :unknown_quota_good(team.name, good) }
+      if most < 0 { fail :negative_quota(team.name, good) }
+      if not limited.add(good) { fail :repeated_quota(team.name, good) }
+    }
+  }
+}
+
+fn validate_members(bids: [Bid], teams: [Team]) fails InputError {
+  claim succeeds == are_valid_members(bids, teams)
+
+  team_names = Set.of(teams.map(team => team.name))
+  var first_bids = Map<Text, Size>()
+  for at, bid in bids {
+    invariant are_valid_members(bids[..at], teams)
+    invariant every label, first in first_bids { first < at and bids[first].one_of == label }
+    invariant teams.is_empty() or every i in 0..at {
+      if bids[i].one_of is some(label) { first_bids.has(label) }
+    }
+
+    if bid.team is some(team) and not team_names.has(team) { fail :unknown_team(bid.name, team) }
+
+    // Without teams the alternatives can't disagree, and looking up every label would be slower.
+    if not teams.is_empty() and bid.one_of is some(label) {
+      first = first_bids.get_or_insert(label, at)
+      if bids[first].team != bid.team { fail :mixed_alternatives(label, bid.name) }
+    }
+  }
+}
+
+pub spec fn is_valid(goods: [Good], bids: [Bid], teams: [Team]) -> Bool {
+  are_valid_goods(goods)
+    and are_valid_bids(bids, goods)
+    and are_valid_teams(teams, goods)
+    and are_valid_members(bids, teams)
 }
 
 pub spec fn are_valid_goods(goods: [Good]) -> Bool {
@@ -87,6 +175,33 @@ pub spec fn are_valid_bids(bids: [Bid], goods: [Good]) -> Bool {
 
 pub spec fn is_valid_bundle(bundle: [(Text, Int)], goods: [Good]) -> Bool {
   every line in bundle { has_good(goods, line.0) and line.1 >= 0 }
+}
+
+pub spec fn are_valid_teams(teams: [Team], goods: [Good]) -> Bool {
+  every i, team in teams {
+    (if team.limit is some(limit) { limit >= 0 })
+      and are_valid_quotas(team.quotas, goods)
+      and every j in 0..i { teams[j].name != team.name }
+  }
+}
+
+pub spec fn are_valid_quotas(quotas: [(Text, Int)], goods: [Good]) -> Bool {
+  every i, quota in quotas {
+    has_good(goods, quota.0) and quota.1 >= 0 and every j in 0..i { quotas[j].0 != quota.0 }
+  }
+}
+
+// A bid names a listed team or none, and its alternatives name the same.
+pub spec fn are_valid_members(bids: [Bid], teams: [Team]) -> Bool {
+  every i, bid in bids {
+    (if bid.team is some(name) { has_team(teams, name) }) and every j in 0..i {
+      if bid.one_of is not none and bids[j].one_of == bid.one_of { bids[j].team == bid.team }
+    }
+  }
+}
+
+spec fn has_team(teams: [Team], name: Text) -> Bool {
+  any team in teams { team.name == name }
 }
 
 spec fn has_good(goods: [Good], name: Text) -> Bool {
