@@ -5,6 +5,7 @@ pub module
 part proofs/bundles
 
 import ./core/auction
+import ./core/caps { caps_of }
 import ./core/combining
 import ./core/contest { Contest }
 import ./core/groups
@@ -30,6 +31,7 @@ pub type StepLimit = Int where it >= 0
 pub const no_limit: StepLimit = Int.max_value()
 
 // Picks the bids that are worth the most together, and works out what each costs the others.
+// Each of the `teams` stays within its limit and quotas.
 //
 // A hard auction can take longer than anyone would wait, so give a `step_limit` for bids that you
 // don't control. If it's reached, the winners are the best that were found, `is_best` says whether
@@ -71,9 +73,10 @@ pub fn pick(
   }
 
   auction.validate(goods, bids, teams)
-  var market = Market.of(goods, bids)
+  caps = caps_of(teams)
+  var market = Market.of(goods, bids, caps)
   spec whole = market
-  plenty.drop_plentiful_needs(edit market, goods.size)
+  plenty.drop_plentiful_needs(edit market, goods.size + caps.size)
   rounding.add_implied_goods(edit market)
   parts = groups.split(market)
   var contests = parts.map(group => Contest(group))

@@ -1,9 +1,11 @@
-// The auction in the form that's searched. Goods are numbered, and each set of alternatives is one
-// more good, of which there's only one.
+// The auction in the form that's searched. Goods are numbered. After the caller's comes one for
+// each cap, which only its team needs, and then one for each set of alternatives, of which there's
+// one.
 
 part proofs/market
 
 import ./auction { Bid, Good, amount_of }
+import ./caps { Caps, Scope }
 import ./selection { Selection, amount_at, are_one_set, value_at }
 import ./sums
 
@@ -26,12 +28,12 @@ pub data Market { supply: List<Int>, offers: List<Offer> }
 
 data AlternativeSet { good: Size, name: Size }
 
-pub fn Market.of(goods: [Good], bids: [Bid]) -> Market {
+pub fn Market.of(goods: [Good], bids: [Bid], caps: Caps) -> Market {
   proved require auction.are_valid_goods(goods) and auction.are_valid_bids(bids, goods)
   claim result.is_valid() and result.stands_for(goods, bids)
-  claim result.limits_sets(goods.size)
+  claim result.limits_sets(goods.size + caps.size)
 
-  var supply = goods.map(good => good.quantity), good_numbers = Map<Text, Size>()
+  var supply = goods.map(good => good.quantity) + caps.values(), good_numbers = Map<Text, Size>()
   for number, good in goods {
     invariant every i in 0..number { good_numbers.get(goods[i].name) == i }
 
@@ -52,6 +54,10 @@ pub fn Market.of(goods: [Good], bids: [Bid]) -> Market {
 
     if bid.value == 0 { continue }
     var needs = needs_of(bid, goods, good_numbers) else continue
+    if bid.team is some(team) {
+      needs.extend(cap_needs(team, needs, goods, caps) else continue)
+    }
+
     var set = position
     if bid.one_of is some(label) {
       shared = sets.get_or_insert(label, AlternativeSet { good: supply.size, name: position })
@@ -103,6 +109,24 @@ fn needs_of(bid: Bid, goods: [Good], good_numbers: Map<Text, Size>) -> List<Need
   }
 
   needs
+}
+
+// What one of a team's bids takes from its caps, given what it `needs` of the caller's goods.
+// Returns none if the bid would break one by itself.
+fn cap_needs(team: Text, needs: [Need], goods: [Good], caps: Caps) -> List<Need>? {
+  var taken = List<Need>()
+  if caps.position(Scope { team, good: none }) is some(cap) {
+    if caps.value_at(cap) < 1 { return none }
+    taken.push(Need { good: goods.size + cap, amount: 1 })
+  }
+
+  for need in needs {
+    cap = caps.position(Scope { team, good: goods[need.good].name }) else continue
+    if caps.value_at(cap) < need.amount { return none }
+    taken.push(Need { good: goods.size + cap, amount: need.amount })
+  }
+
+  taken
 }
 
 // The steps that it takes to look through the whole market once.

@@ -8,8 +8,8 @@ import ./requests { Request, are_requests, requests_by_good }
 import ./selection { Selection }
 import ./sums
 
-// Only the caller's goods are dropped, which are the first `good_count`. The others are what keeps
-// a set from winning twice.
+// Only the caller's goods and the teams' caps are dropped, which are the first `good_count`. The
+// others are what keeps a set from winning twice.
 pub fn drop_plentiful_needs(edit whole: Market, good_count: Size) {
   proved require whole.is_valid() and whole.limits_sets(good_count)
   claim whole.is_valid() and whole.is_like(old whole)

@@ -1,12 +1,12 @@
 // Compares the package with the model on many small auctions.
 
-import bundles { Bid, Good, Outcome }
+import bundles { Bid, Good, Outcome, Team }
 import random
 import ./model
 
-fn expect_feasible(goods: [Good], bids: [Bid], outcome: Outcome) {
+fn expect_feasible(goods: [Good], bids: [Bid], outcome: Outcome, teams: [Team] = []) {
   won = outcome.winners.map(winner => bids[winner.position])
-  expect model.can_all_win(goods, won)
+  expect model.can_all_win(goods, won, teams)
   expect outcome.value == won.sum(bid => bid.value)
   expect outcome.unused.keys() == goods.map(good => good.name)
   for good in goods {
@@ -14,14 +14,14 @@ fn expect_feasible(goods: [Good], bids: [Bid], outcome: Outcome) {
   }
 }
 
-fn expect_agreement(goods: [Good], bids: [Bid]) {
-  outcome = bundles.pick(goods, bids)
-  expect_feasible(goods, bids, outcome)
-  expect outcome.value == model.best_value(goods, bids) and outcome.is_best()
+fn expect_agreement(goods: [Good], bids: [Bid], teams: [Team] = []) {
+  outcome = bundles.pick(goods, bids, teams: teams)
+  expect_feasible(goods, bids, outcome, teams)
+  expect outcome.value == model.best_value(goods, bids, teams) and outcome.is_best()
 
   won = outcome.winners.map(winner => bids[winner.position])
   for at, winner in outcome.winners {
-    expect winner.cost_to_others == model.cost_to_others(goods, bids, won, won[at])
+    expect winner.cost_to_others == model.cost_to_others(goods, bids, won, won[at], teams)
   }
 }
 
@@ -30,7 +30,7 @@ type Small = Int where 0 <= it <= 3
 type SmallBid { value: Small, bundle: List<(Small, Small)>, one_of: Bool? }
 type SmallBids = List<SmallBid> where it.size <= 8
 
-test "tiny auctions agree with the model" (quantities: [Small; 4], sketches: SmallBids) {
+fn tiny_auction(quantities: [Small; 4], sketches: SmallBids) -> (List<Good>, List<Bid>) {
   goods = List.filled_by(4, i => Good { name: "g{i}", quantity: quantities[i] })
   bids = List.filled_by(sketches.size, i => Bid {
     name: "b{i}",
@@ -39,6 +39,11 @@ test "tiny auctions agree with the model" (quantities: [Small; 4], sketches: Sma
     one_of: sketches[i].one_of.map(label => "{label}"),
   })
 
+  (goods, bids)
+}
+
+test "tiny auctions agree with the model" (quantities: [Small; 4], sketches: SmallBids) {
+  (goods, bids) = tiny_auction(quantities, sketches)
   expect_agreement(goods, bids)
 }
 
@@ -75,20 +80,22 @@ test "crowded auctions agree with the model, with numbers of every size" {
 }
 
 test "wherever the steps run out, what's reported is true" {
-  (goods, bids) = crowded_auction(each(0..40), 1000, 1)
-  best = model.best_value(goods, bids)
-  unlimited = bundles.pick(goods, bids)
+  seed = each(0..40)
+  var (goods, bids) = crowded_auction(seed, 1000, 1)
+  teams = if each(false, true) { form_teams(seed, goods, edit bids) } else { List<Team>() }
+  best = model.best_value(goods, bids, teams)
+  unlimited = bundles.pick(goods, bids, teams: teams)
 
-  var step_limit = 0, outcome = bundles.pick(goods, bids, 0)
+  var step_limit = 0, outcome = bundles.pick(goods, bids, 0, teams)
   while outcome != unlimited {
-    expect_feasible(goods, bids, outcome)
+    expect_feasible(goods, bids, outcome, teams)
     expect outcome.value <= best <= outcome.upper_bound
     for winner in outcome.winners {
       if winner.cost_to_others is not none { expect unlimited.winners.has(winner) }
     }
 
     step_limit += 20 + step_limit / 8
-    outcome = bundles.pick(goods, bids, step_limit)
+    outcome = bundles.pick(goods, bids, step_limit, teams)
   }
 }
 
@@ -159,4 +166,87 @@ test "numbers of any size agree with the model, wherever the steps run out" (
   stopped = bundles.pick(goods, bids, step_limit)
   expect_feasible(goods, bids, stopped)
   expect stopped.upper_bound >= model.best_value(goods, bids)
+}
+
+type SmallTeam { limit: Small?, quotas: [Small?; 4] }
+
+test "tiny auctions with teams agree with the model" (
+  quantities: [Small; 4],
+  sketches: SmallBids,
+  members: [Small; 10],
+  limits: [SmallTeam; 3],
+) {
+  var (goods, bids) = tiny_auction(quantities, sketches)
+  teams = List.filled_by(3, i => Team {
+    name: "t{i}",
+    limit: limits[i].limit.map(limit => Int(limit)),
+    quotas: [3, 2, 1, 0].filter_map(
+      good => limits[i].quotas[good].map(most => ("g{good}", Int(most)))
+    ),
+  })
+
+  for at, edit bid in bids {
+    // The last two members are for the two sets of alternatives.
+    member = sketches[at].one_of.map(label => if label { 8 } else { 9 }) else at
+    bid.team = teams.get(members[member])?.name
+  }
+
+  expect_agreement(goods, bids, teams)
+}
+
+// Puts most of the bids in one of three teams, which have some limits and quotas of their own.
+fn form_teams(seed: Int, goods: [Good], edit bids: List<Bid>) -> List<Team> {
+  var rng = random.new(seed), teams = List<Team>(), members = Map<Text, Int>()
+  for i in 0..3 {
+    limit: Int? = if rng.chance(0.5) { rng.below(4) } else { none }
+    quotas = rng.sample(goods, rng.between(0, goods.size))
+      .map(good => (good.name, good.quantity / 4 * rng.below(5) + rng.below(3)))
+    teams.push(Team { name: "t{i}", limit, quotas })
+  }
+
+  for edit bid in bids {
+    member = members.get_or_insert(bid.one_of else bid.name, rng.below(4))
+    bid.team = teams.get(member)?.name
+  }
+
+  teams
+}
+
+test "crowded auctions with teams agree with the model, with numbers of every size" {
+  value_unit = each(1, 1000, Int.max_value() / 73)
+  amount_unit = each(1, 1 << 30, Int.max_value() / 9)
+  for seed in 0..40 {
+    var (goods, bids) = crowded_auction(seed, value_unit, amount_unit)
+    teams = form_teams(seed, goods, edit bids)
+    expect_agreement(goods, bids, teams)
+  }
+}
+
+// If one of these caps joined two groups, or was searched at all, the steps wouldn't get as far.
+test "caps that a team couldn't exceed change nothing, at any step limit" {
+  seed = each(0..40)
+  var (goods, bids) = crowded_auction(seed, 1000, 1)
+  free = form_teams(seed, goods, edit bids).map(team => Team { name: team.name })
+  capped = free.map(team => {
+    sets = model.bids_of(team, bids).group_by(bid => bid.one_of else bid.name).values()
+    quotas = goods.map(good => (good.name, sets.sum(set => largest_request(set, good))))
+    Team { ..team, limit: sets.size, quotas }
+  })
+
+  for step_limit in [0, 300, 1000, 3000, 10_000, bundles.no_limit] {
+    expect bundles.pick(goods, bids, step_limit, capped)
+      == bundles.pick(goods, bids, step_limit, free)
+  }
+
+  tighter = capped.map(team => Team {
+    ..team,
+    limit: team.limit.map(limit => max(limit - 1, 0)),
+    quotas: team.quotas.map(((good, most)) => (good, max(most - 1, 0))),
+  })
+
+  expect_agreement(goods, bids, tighter)
+}
+
+fn largest_request(set: [Bid], good: Good) -> Int {
+  set.map(bid => Int(model.amount_wanted([bid], good.name))).max() else 0
 }

@@ -1,6 +1,6 @@
 // A slow and obvious version of the spec, which calls nothing of the package's.
 
-import bundles { Bid, Good }
+import bundles { Bid, Good, Team }
 
 pub fn amount_wanted(bids: [Bid], good: Text) -> i128 {
   var total = i128(0)
@@ -13,18 +13,34 @@ pub fn amount_wanted(bids: [Bid], good: Text) -> i128 {
   total
 }
 
-pub fn can_all_win(goods: [Good], bids: [Bid]) -> Bool {
+pub fn bids_of(team: Team, bids: [Bid]) -> List<Bid> { bids.filter(bid => bid.team == team.name) }
+
+fn stays_within(team: Team, won: [Bid]) -> Bool {
+  if team.limit is some(limit) and won.size > limit { return false }
+  team.quotas.all(((good, most)) => amount_wanted(won, good) <= most)
+}
+
+pub fn can_all_win(goods: [Good], bids: [Bid], teams: [Team] = []) -> Bool {
   labels = bids.filter_map(bid => bid.one_of)
   Set.of(labels).size == labels.size
     and goods.all(good => amount_wanted(bids, good.name) <= good.quantity)
+    and teams.all(team => stays_within(team, bids_of(team, bids)))
 }
 
 // Tries every selection.
-pub fn best_value(goods: [Good], bids: [Bid]) -> Int { best_with(goods, [], bids) }
+pub fn best_value(goods: [Good], bids: [Bid], teams: [Team] = []) -> Int {
+  best_with(goods, teams, [], bids)
+}
 
-// What the others would win without the winner's team, less what they did win.
-pub fn cost_to_others(goods: [Good], bids: [Bid], won: [Bid], winner: Bid) -> Int {
-  best_value(goods, others(bids, winner)) - others(won, winner).sum(bid => bid.value)
+// What the others would win without the winner and its alternatives, less what they did win.
+pub fn cost_to_others(
+  goods: [Good],
+  bids: [Bid],
+  won: [Bid],
+  winner: Bid,
+  teams: [Team] = [],
+) -> Int {
+  best_value(goods, others(bids, winner), teams) - others(won, winner).sum(bid => bid.value)
 }
 
 fn others(bids: [Bid], winner: Bid) -> List<Bid> {
@@ -33,11 +49,12 @@ fn others(bids: [Bid], winner: Bid) -> List<Bid> {
   )
 }
 
-fn best_with(goods: [Good], chosen: List<Bid>, rest: [Bid]) -> Int {
+fn best_with(goods: [Good], teams: [Team], chosen: List<Bid>, rest: [Bid]) -> Int {
   next = rest.first() else return chosen.sum(bid => bid.value)
-  without = best_with(goods, chosen, rest[1..])
+  without = best_with(goods, teams, chosen, rest[1..])
   more = chosen + [next]
-  if can_all_win(goods, more) { max(without, best_with(goods, more, rest[1..])) } else { without }
+  if not can_all_win(goods, more, teams) { return without }
+  max(without, best_with(goods, teams, more, rest[1..]))
 }
 
 expect best_value(

@@ -1,6 +1,6 @@
 // Worked examples of teams. F bids are Film's, N bids are News's, and the others name no team.
 
-import bundles { Bid, Good, InputError, Team }
+import bundles { Bid, Good, InputError, Outcome, Team }
 
 const film = Team { name: "Film" }
 const news = Team { name: "News" }
@@ -19,6 +19,72 @@ fn bid(name: Str, value: Int, goods: [Str], one_of: Text? = none) -> Bid {
 
 fn camera_bids() -> List<Bid> {
   [bid("F1", 500, ["camera"]), bid("F2", 400, ["camera"]), bid("N1", 100, ["camera"])]
+}
+
+// Each winner's name and its own cost.
+fn winners(outcome: Outcome) -> List<(Text, Int?)> {
+  outcome.winners.map(winner => (winner.name, winner.cost_to_others))
+}
+
+fn pick_two_of_three(step_limit: Int) -> Outcome {
+  bids = [
+    bid("F1", 500, ["camera"]),
+    bid("X", 450, ["camera"]),
+    bid("F2", 400, ["drone"]),
+    bid("Y", 100, ["drone"]),
+    bid("F3", 300, ["light"]),
+    bid("Z", 50, ["light"]),
+  ]
+
+  bundles.pick(one_each(["camera", "drone", "light"]), bids, step_limit, [
+    Team { ..film, limit: 2 },
+  ])
+}
+
+test "a team at its limit gives up the bid that others would replace best" {
+  outcome = pick_two_of_three(bundles.no_limit)
+  expect winners(outcome) == [("X", 250), ("F2", 150), ("F3", 100)] and outcome.value == 1150
+}
+
+test "a limit holds however few the steps are" {
+  for step_limit in 0..1000 {
+    outcome = pick_two_of_three(step_limit)
+    expect outcome.winners.count(winner => winner.name.starts_with("F")) <= 2
+    expect outcome.upper_bound >= 1150
+  }
+}
+
+fn for_cameras(name: Str, value: Int, amount: Int, one_of: Text? = none) -> Bid {
+  Bid { ..bid(name, value, [], one_of), bundle: [("camera", amount)] }
+}
+
+test "a team's winners share its quota, which reserves nothing" {
+  bids = [
+    for_cameras("F1", 2000, 4),
+    for_cameras("F2", 600, 2),
+    for_cameras("F3", 500, 2, "a"),
+    for_cameras("F4", 300, 1, "a"),
+    for_cameras("N1", 250, 3),
+    for_cameras("N2", 40, 1),
+  ]
+
+  teams = [Team { ..film, quotas: [("camera", 3)] }, news]
+  outcome = bundles.pick([Good { name: "camera", quantity: 5 }], bids, teams: teams)
+  expect winners(outcome) == [("F2", 410), ("F4", 210), ("N2", 0)] and outcome.value == 940
+  expect outcome.unused == Map.of_pairs([("camera", 1)])
+}
+
+test "an empty bundle counts as a win, and a team with a limit of 0 wins nothing" {
+  bids = [
+    bid("F1", 500, ["camera"]),
+    bid("N1", 900, ["camera"]),
+    bid("X", 250, ["camera"]),
+    bid("F2", 300, []),
+  ]
+
+  teams = [Team { ..film, limit: 1 }, Team { ..news, limit: 0 }, Team { name: "Sport" }]
+  outcome = bundles.pick(one_each(["camera"]), bids, teams: teams)
+  expect winners(outcome) == [("X", 200), ("F2", 250)] and outcome.value == 550
 }
 
 fn refusal(bids: [Bid], teams: [Team]) -> InputError? {
