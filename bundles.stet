@@ -15,6 +15,7 @@ import ./core/plenty
 import ./core/rounding
 import ./core/search
 import ./core/selection { is_exact_cost, is_upper_bound, value_at }
+import ./core/statement
 import ./core/sums
 
 pub type Good = auction.Good
@@ -23,6 +24,7 @@ pub type Team = auction.Team
 pub type InputError = auction.InputError
 pub type Outcome = outcome.Outcome
 pub type Winner = outcome.Winner
+pub type Statement = statement.Statement
 
 // The work that all of a call's searches may do together. A step is about one number looked at.
 pub type StepLimit = Int where it >= 0
@@ -84,7 +86,7 @@ pub fn pick(
 
   verdicts = contest.verdicts(contests, bids.size)
   bounds = contests.map(group => group.upper_bound())
-  awarded = outcome.award(goods, bids, verdicts, bounds.sum())
+  awarded = outcome.award(goods, bids, verdicts, bounds.sum(), teams)
     else panic("the search gave an impossible answer")
 
   proof {

@@ -1,8 +1,9 @@
 // Hands out the goods to the bids that were chosen. This works from the caller's own goods and
 // bids and takes nothing on trust from the search, so a bug there can't overcommit anything.
 
-import ./auction { Bid, Good, amount_of }
+import ./auction { Bid, Good, Team, amount_of }
 import ./selection { Selection, amount_at, is_exact_cost, value_at }
+import ./statement { Statement }
 import ./sums
 
 pub data Winner {
@@ -28,6 +29,9 @@ pub data Outcome {
 
   // No selection is worth more than this. It's above `value` only if the step limit was reached.
   upper_bound: Int,
+
+  // There's one for each team, in the order that the teams were listed.
+  statements: List<Statement> = [],
 }
 
 // Whether the winners are known to be the most valuable selection.
@@ -37,7 +41,13 @@ pub fn Outcome.is_best(self) -> Bool { @value == @upper_bound }
 pub type Verdict = lost | won(cost_to_others: Int?)
 
 // Returns none if the chosen bids can't all be granted, or if a cost is impossible.
-pub fn award(goods: [Good], bids: [Bid], verdicts: [Verdict], upper_bound: Int) -> Outcome? {
+pub fn award(
+  goods: [Good],
+  bids: [Bid],
+  verdicts: [Verdict],
+  upper_bound: Int,
+  teams: [Team] = [],
+) -> Outcome? {
   proved require auction.are_valid_goods(goods)
   require verdicts.size == bids.size
   claim if result is some(outcome) {
@@ -68,7 +78,8 @@ pub fn award(goods: [Good], bids: [Bid], verdicts: [Verdict], upper_bound: Int) 
   }
 
   value = winners.sum(winner => winner.value)
-  Outcome { winners, unused, value, upper_bound }
+  statements = try statement.draw_up(goods, bids, teams, winners)
+  Outcome { winners, unused, value, upper_bound, statements }
 }
 
 // Returns false, with only part of the bundle taken, if some good runs out.

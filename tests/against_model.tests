@@ -12,6 +12,15 @@ fn expect_feasible(goods: [Good], bids: [Bid], outcome: Outcome, teams: [Team] =
   for good in goods {
     expect outcome.unused[good.name] == good.quantity - model.amount_wanted(won, good.name)
   }
+
+  expect outcome.statements.map(statement => statement.name) == teams.map(team => team.name)
+  for at, statement in outcome.statements {
+    own = model.bids_of(teams[at], won)
+    expect statement.winners == outcome.winners.filter(winner => own.has(bids[winner.position]))
+    expect statement.value == own.sum(bid => bid.value)
+    held = goods.map(good => (good.name, Int(model.amount_wanted(own, good.name))))
+    expect statement.holdings.into_list() == held.filter(line => line.1 != 0)
+  }
 }
 
 fn expect_agreement(goods: [Good], bids: [Bid], teams: [Team] = []) {

@@ -26,6 +26,31 @@ fn winners(outcome: Outcome) -> List<(Text, Int?)> {
   outcome.winners.map(winner => (winner.name, winner.cost_to_others))
 }
 
+// Each team's name, its winners, their value and what they hold.
+fn summaries(outcome: Outcome) -> List<Text> {
+  outcome.statements.map(statement => {
+    names = statement.winners.map(winner => winner.name).join(" ")
+    held = statement.holdings.map((good, amount) => "{amount} {good}").join(", ")
+    "{statement.name}: [{names}] {statement.value} [{held}]"
+  })
+}
+
+test "a team that outbids itself" {
+  outcome = bundles.pick(one_each(["camera"]), camera_bids(), teams: [film, news])
+  expect winners(outcome) == [("F1", 400)]
+  expect summaries(outcome) == ["Film: [F1] 500 [1 camera]", "News: [] 0 []"]
+}
+
+fn pair_bids() -> List<Bid> {
+  [bid("F1", 500, ["camera"]), bid("F2", 500, ["drone"]), bid("N1", 700, ["camera", "drone"])]
+}
+
+test "a team whose two bids outbid one rival together" {
+  outcome = bundles.pick(one_each(["camera", "drone"]), pair_bids(), teams: [film, news])
+  expect winners(outcome) == [("F1", 200), ("F2", 200)]
+  expect summaries(outcome) == ["Film: [F1 F2] 1000 [1 camera, 1 drone]", "News: [] 0 []"]
+}
+
 fn pick_two_of_three(step_limit: Int) -> Outcome {
   bids = [
     bid("F1", 500, ["camera"]),
@@ -44,6 +69,7 @@ fn pick_two_of_three(step_limit: Int) -> Outcome {
 test "a team at its limit gives up the bid that others would replace best" {
   outcome = pick_two_of_three(bundles.no_limit)
   expect winners(outcome) == [("X", 250), ("F2", 150), ("F3", 100)] and outcome.value == 1150
+  expect summaries(outcome) == ["Film: [F2 F3] 700 [1 drone, 1 light]"]
 }
 
 test "a limit holds however few the steps are" {
@@ -72,6 +98,7 @@ test "a team's winners share its quota, which reserves nothing" {
   outcome = bundles.pick([Good { name: "camera", quantity: 5 }], bids, teams: teams)
   expect winners(outcome) == [("F2", 410), ("F4", 210), ("N2", 0)] and outcome.value == 940
   expect outcome.unused == Map.of_pairs([("camera", 1)])
+  expect summaries(outcome) == ["Film: [F2 F4] 900 [3 camera]", "News: [N2] 40 [1 camera]"]
 }
 
 test "an empty bundle counts as a win, and a team with a limit of 0 wins nothing" {
@@ -85,6 +112,7 @@ test "an empty bundle counts as a win, and a team with a limit of 0 wins nothing
   teams = [Team { ..film, limit: 1 }, Team { ..news, limit: 0 }, Team { name: "Sport" }]
   outcome = bundles.pick(one_each(["camera"]), bids, teams: teams)
   expect winners(outcome) == [("X", 200), ("F2", 250)] and outcome.value == 550
+  expect summaries(outcome) == ["Film: [F2] 300 []", "News: [] 0 []", "Sport: [] 0 []"]
 }
 
 fn refusal(bids: [Bid], teams: [Team]) -> InputError? {
