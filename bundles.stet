@@ -76,7 +76,7 @@ pub fn pick(
 
   auction.validate(goods, bids, teams)
   caps = caps_of(teams)
-  var market = Market.of(goods, bids, caps)
+  var market = Market.of(goods, bids, teams, caps)
   spec whole = market
   plenty.drop_plentiful_needs(edit market, goods.size + caps.size)
   rounding.add_implied_goods(edit market)

@@ -61,7 +61,7 @@ pub proof fn cost_is_exact(
 
   require group.allows(winners), group.is_upper_bound(won, none)
   require any offer in group.offers { offer == winner }, winners.has(winner.position)
-  require group.is_best_value(won - winner.value + cost, winner.set)
+  require group.is_best_value(won - winner.value + cost, :set(winner.set))
 
   claim is_exact_cost(cost, winner.position, goods, bids)
 
@@ -69,7 +69,7 @@ pub proof fn cost_is_exact(
   prove every best: Selection {
     every others: Selection {
       if best.is_best(goods, bids, none)
-          and group.admits(others, winner.set)
+          and group.admits(others, :set(winner.set))
           and value_in(group.offers, others) == won - winner.value + cost {
         is_exact_cost(cost, winner.position, goods, bids)
       }
@@ -102,8 +102,8 @@ proof fn best_without_winner(
   require best.is_best(goods, bids, none),
     best.has(winner.position),
     any offer in group.offers { offer == winner }
-  require group.admits(others, winner.set),
-    group.is_upper_bound(value_in(group.offers, others), winner.set)
+  require group.admits(others, :set(winner.set)),
+    group.is_upper_bound(value_in(group.offers, others), :set(winner.set))
 
   claim without.is_best(goods, bids, winner.position)
   claim without.value(bids)

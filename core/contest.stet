@@ -22,12 +22,12 @@ pub type Contest {
     @main.is_finished()
       and rerun.is_sound(@market)
       and winner_at(@market, @main, @costs.size) is some(winner)
-      and rerun.absent == winner.set
+      and rerun.absent == :set(winner.set)
   }
   // Each cost, and what the other winners get, add up to the most that the others could get alone.
   claim every at, cost in @costs {
     winner_at(@market, @main, at) is some(winner)
-      and @market.is_best_value(@main.best_value - winner.value + cost, winner.set)
+      and @market.is_best_value(@main.best_value - winner.value + cost, :set(winner.set))
   }
 
 pub fn Contest.new(take market: Market) -> Contest {
@@ -94,7 +94,7 @@ fn Contest.advance(edit self, room: Size) -> Int {
 
   winner = @market.offers[@main.best[@costs.size]]
   edit rerun = @rerun else {
-    @rerun = @main.without_set(@market, winner.set)
+    @rerun = @main.without(@market, :set(winner.set))
     return @market.size()
   }
 

@@ -16,7 +16,7 @@ fn grouped(bundles: [(List<Str>, Text?)]) -> List<List<Size>> {
     one_of: bundles[i].1,
   })
 
-  split(Market.of(stock, bids, Map())).map(group => group.offers.map(offer => offer.position))
+  split(Market.of(stock, bids, [], Map())).map(group => group.offers.map(offer => offer.position))
 }
 
 test "a chain of shared goods makes one group" {

@@ -4,7 +4,7 @@
 
 part proofs/market
 
-import ./auction { Bid, Good, amount_of }
+import ./auction { Bid, Good, Team, amount_of }
 import ./caps { Caps, Scope }
 import ./selection { Selection, amount_at, are_one_set, value_at }
 import ./sums
@@ -20,15 +20,21 @@ pub data Offer {
   // Its set of alternatives, named for one of their positions. A bid with none is a set by itself.
   set: Size,
 
+  // Where its team is in the caller's list.
+  team: Size? = none,
+
   // Each amount is positive, and no good appears twice.
   needs: List<Need>,
 }
+
+// The offers that a cost is for, which are left out to see what the others would get.
+pub type Party = set(Size) | team(Size)
 
 pub data Market { supply: List<Int>, offers: List<Offer> }
 
 data AlternativeSet { good: Size, name: Size }
 
-pub fn Market.of(goods: [Good], bids: [Bid], caps: Caps) -> Market {
+pub fn Market.of(goods: [Good], bids: [Bid], teams: [Team], caps: Caps) -> Market {
   proved require auction.are_valid_goods(goods) and auction.are_valid_bids(bids, goods)
   claim result.is_valid() and result.stands_for(goods, bids)
   claim result.limits_sets(goods.size + caps.size)
@@ -39,6 +45,9 @@ pub fn Market.of(goods: [Good], bids: [Bid], caps: Caps) -> Market {
 
     good_numbers[good.name] = number
   }
+
+  var team_numbers = Map<Text, Size>()
+  for number, team in teams { team_numbers[team.name] = number }
 
   var offers = List<Offer>(), sets = Map<Text, AlternativeSet>()
   for position, bid in bids {
@@ -54,8 +63,10 @@ pub fn Market.of(goods: [Good], bids: [Bid], caps: Caps) -> Market {
 
     if bid.value == 0 { continue }
     var needs = needs_of(bid, goods, good_numbers) else continue
-    if bid.team is some(team) {
-      needs.extend(cap_needs(team, needs, goods, caps) else continue)
+    var team: Size? = none
+    if bid.team is some(name) {
+      needs.extend(cap_needs(name, needs, goods, caps) else continue)
+      team = team_numbers[name]
     }
 
     var set = position
@@ -66,7 +77,7 @@ pub fn Market.of(goods: [Good], bids: [Bid], caps: Caps) -> Market {
       set = shared.name
     }
 
-    offers.push(Offer { position, value: bid.value, set, needs })
+    offers.push(Offer { position, value: bid.value, set, team, needs })
   }
 
   market = Market { supply, offers }
@@ -167,6 +178,14 @@ pub fn Market.sort_by_promise(edit self) {
 }
 
 pub fn indexes_below(count: Size) -> List<Size> { List.filled_by(count, index => index) }
+
+pub fn Offer.is_in(self, party: Party?) -> Bool {
+  match party {
+    none => false
+    some(:set(set)) => @set == set
+    some(:team(team)) => @team == team
+  }
+}
 
 pub fn Offer.fits(self, left: [Int]) -> Bool {
   claim if @is_valid(left.size) and (every quantity in left { quantity >= 0 }) {
@@ -298,20 +317,20 @@ pub spec fn has_one_per_set(offers: [Offer], selection: Selection) -> Bool {
   }
 }
 
-// The selection fits, and has none of the absent set's offers.
-pub spec fn Market.admits(self, selection: Selection, absent: Size?) -> Bool {
+// The selection fits, and has none of the absent party's offers.
+pub spec fn Market.admits(self, selection: Selection, absent: Party?) -> Bool {
   @allows(selection)
-    and every offer in @offers { offer.set != absent or not selection.has(offer.position) }
+    and every offer in @offers { not (offer.is_in(absent) and selection.has(offer.position)) }
 }
 
-pub spec fn Market.is_upper_bound(self, bound: Int, absent: Size?) -> Bool {
+pub spec fn Market.is_upper_bound(self, bound: Int, absent: Party?) -> Bool {
   every selection: Selection {
     if @admits(selection, absent) { value_in(@offers, selection) <= bound }
   }
 }
 
 // Some selection is worth this much, and none is worth more.
-pub spec fn Market.is_best_value(self, value: Int, absent: Size?) -> Bool {
+pub spec fn Market.is_best_value(self, value: Int, absent: Party?) -> Bool {
   @is_upper_bound(value, absent) and any selection: Selection {
     @admits(selection, absent) and value_in(@offers, selection) == value
   }
@@ -370,5 +389,8 @@ pub spec fn are_among(offers: [Offer], others: [Offer]) -> Bool {
 }
 
 pub spec fn Offer.is_same_bid(self, other: Offer) -> Bool {
-  @position == other.position and @value == other.value and @set == other.set
+  @position == other.position
+    and @value == other.value
+    and @set == other.set
+    and @team == other.team
 }

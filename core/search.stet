@@ -10,7 +10,8 @@ import ./bound { Appraisal }
 import ./choices { Choices, Decision, are_open, decides, follows, is_path, leaves_open }
 import ./history { History, Split }
 import ./market {
-  Market, granted_is_selection, indexes_below, is_selected, selected_value, value_from, value_in,
+  Market, Party, granted_is_selection, indexes_below, is_selected, selected_value, value_from,
+  value_in,
 }
 import ./relaxation { Relaxation }
 import ./selection { Selection }
@@ -38,8 +39,8 @@ pub type Search {
 
   pub readonly agenda: Agenda,
 
-  // The set that doesn't take part, if there is one.
-  pub readonly absent: ProofOnly<Size?> = proof_only(none),
+  // The party that doesn't take part, if there is one.
+  pub readonly absent: Party? = none,
 }
 
 // Starts from a greedy selection, so that there's an answer however soon the search stops.
@@ -61,25 +62,25 @@ pub fn Search.new(market: Market) -> Search {
   search
 }
 
-// Starts a search of the same market in which a set doesn't take part. The other winners still
+// Starts a search of the same market in which a party doesn't take part. The other winners still
 // fit, so they're the selection to beat, and nothing can beat what this search found.
-pub fn Search.without_set(self, market: Market, set: Size) -> Search {
+pub fn Search.without(self, market: Market, party: Party) -> Search {
   proved require @is_finished() and @is_sound(market) and @absent is none
-  claim result.is_sound(market) and result.absent == set
+  claim result.is_sound(market) and result.absent == party
 
   var choices = Choices(market)
   for index, offer in market.offers {
     invariant every decision in choices.decisions {
       decision.offer < index
         and not decision.is_accepted
-        and market.offers[decision.offer].set == set
+        and market.offers[decision.offer].is_in(party)
     }
 
-    if offer.set == set { choices.decide(market, index, is_accepted: false) }
+    if offer.is_in(party) { choices.decide(market, index, is_accepted: false) }
   }
 
-  best = @best.filter(offer => market.offers[offer].set != set)
-  proof some_can_be_granted(market, @best, set)
+  best = @best.filter(offer => not market.offers[offer].is_in(party))
+  proof some_can_be_granted(market, @best, party)
 
   // This is why the new search can start with such a low ceiling.
   proof finished_search_is_best(self, market)
@@ -92,7 +93,7 @@ pub fn Search.without_set(self, market: Market, set: Size) -> Search {
     relaxation: @relaxation,
     history: @history,
     agenda: @agenda,
-    absent: proof_only(set),
+    absent: party,
   }
 }
 

@@ -25,3 +25,14 @@ test "the answer is the same when the agenda runs out of room" {
   expect search.best_value == finished(market, 1 << 23).best_value
   expect search.best_value == market.value_of(search.best)
 }
+
+test "a search without a team finds what one of a market without its offers does" {
+  var market = crowded_market(each(0..10))
+  for edit offer in market.offers { offer.team = offer.position % 3 }
+
+  var search = finished(market, 60).without(market, :team(1))
+  while not search.is_finished() { _ = search.advance(market, 60) }
+  others = Market { ..market, offers: market.offers.filter(offer => offer.team != 1) }
+  expect search.best_value == finished(others, 60).best_value
+  expect search.best.all(offer => market.offers[offer].team != 1)
+}

@@ -3,7 +3,7 @@
 part of search
 
 // The best selection and the decisions of every branch fit in the market, and leave out the absent
-// set.
+// party.
 spec fn Search.is_consistent(self, market: Market) -> Bool {
   market.is_valid()
     and divides_values(@grain, market)
@@ -46,37 +46,37 @@ spec fn divides_values(grain: Int, market: Market) -> Bool {
   grain > 0 and every offer in market.offers { offer.value % grain == 0 }
 }
 
-spec fn is_answer(indexes: [Size], market: Market, absent: Size?) -> Bool {
-  market.can_grant(indexes) and every index in indexes { market.offers[index].set != absent }
+spec fn is_answer(indexes: [Size], market: Market, absent: Party?) -> Bool {
+  market.can_grant(indexes) and every index in indexes { not market.offers[index].is_in(absent) }
 }
 
-// Each of the set's offers has been decided, and none was accepted.
-spec fn rejects(path: [Decision], market: Market, set: Size?) -> Bool {
+// Each of the party's offers has been decided, and none was accepted.
+spec fn rejects(path: [Decision], market: Market, party: Party?) -> Bool {
   every index, offer in market.offers {
-    if offer.set == set {
+    if offer.is_in(party) {
       any decision in path { decision.offer == index and not decision.is_accepted }
     }
   }
 }
 
-spec fn is_put_off(branch: Branch, market: Market, absent: Size?) -> Bool {
+spec fn is_put_off(branch: Branch, market: Market, absent: Party?) -> Bool {
   is_path(market, branch.path)
     and rejects(branch.path, market, absent)
     and not decides(branch.path, branch.split.offer)
     and not branch.split.is_accepted
 }
 
-proof fn some_can_be_granted(market: Market, indexes: [Size], set: Size) {
+proof fn some_can_be_granted(market: Market, indexes: [Size], party: Party) {
   require market.is_valid(), market.can_grant(indexes)
-  claim is_answer(indexes.filter(index => market.offers[index].set != set), market, set)
+  claim is_answer(indexes.filter(index => not market.offers[index].is_in(party)), market, party)
 
-  others = indexes.filter(index => market.offers[index].set != set)
+  others = indexes.filter(index => not market.offers[index].is_in(party))
   prove every good in 0..market.supply.size {
     market.total_amount(others, good) <= market.total_amount(indexes, good)
   }
 }
 
-proof fn completion_can_be_granted(market: Market, made: Choices, added: [Size], absent: Size?) {
+proof fn completion_can_be_granted(market: Market, made: Choices, added: [Size], absent: Party?) {
   require made.is_valid(market),
     rejects(made.decisions, market, absent),
     are_open(made.decisions, market, added)
