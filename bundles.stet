@@ -33,7 +33,7 @@ pub type StepLimit = Int where it >= 0
 pub const no_limit: StepLimit = Int.max_value()
 
 // Picks the bids that are worth the most together, and works out what each costs the others.
-// Each of the `teams` stays within its limit and quotas.
+// Each of the `teams` stays within its limit and quotas, and gets a statement with its own cost.
 //
 // A hard auction can take longer than anyone would wait, so give a `step_limit` for bids that you
 // don't control. If it's reached, the winners are the best that were found, `is_best` says whether
@@ -85,8 +85,9 @@ pub fn pick(
   contest.run_all(edit contests, step_limit)
 
   verdicts = contest.verdicts(contests, bids.size)
+  team_costs = contest.team_costs(contests, teams.size)
   bounds = contests.map(group => group.upper_bound())
-  awarded = outcome.award(goods, bids, verdicts, bounds.sum(), teams)
+  awarded = outcome.award(goods, bids, verdicts, bounds.sum(), teams, team_costs)
     else panic("the search gave an impossible answer")
 
   proof {

@@ -1,7 +1,7 @@
-// All the searches for one group: the first finds its winners, and then one more for each winner
-// finds what the others would have got without it.
+// All the searches for one group: the first finds its winners. Then one more for each team that
+// wins, and after those one for each winner, finds what the others would have got without it.
 
-import ./market { Market, Offer }
+import ./market { Market, Offer, Party }
 import ./outcome { Verdict }
 import ./search { Search }
 
@@ -12,8 +12,14 @@ pub type Contest {
   pub readonly market: Market,
   pub readonly main: Search,
 
-  // The costs that are known so far, in the order of `main.best`, and the search for the next one.
+  // The winning teams' costs that are known so far. The first `passed` of `main.best` need no more.
+  pub readonly team_costs: Map<Size, Int> = Map(),
+  passed: Size = 0,
+
+  // The winners' costs that are known so far, in the order of `main.best`.
   pub readonly costs: List<Int> = [],
+
+  // The search for the next cost.
   rerun: Search? = none,
 }
   claim @costs.is_empty() or @main.is_finished()
@@ -92,17 +98,38 @@ fn Contest.advance(edit self, room: Size) -> Int {
 
   if not @main.is_finished() { return @main.advance(@market, room) }
 
-  winner = @market.offers[@main.best[@costs.size]]
   edit rerun = @rerun else {
-    @rerun = @main.without(@market, :set(winner.set))
+    party = @next_party()
+    @rerun = @main.without(@market, party)
     return @market.size()
   }
 
   if not rerun.is_finished() { return rerun.advance(@market, room) }
   proof search.finished_search_is_best(rerun, @market)
-  @costs.push(cost_to_others(winner.value, @main, rerun))
+  if rerun.absent is some(:team(team)) {
+    @team_costs[team] = cost_to_others(won_by(team, @market, @main), @main, rerun)
+  } else {
+    winner = @market.offers[@main.best[@costs.size]]
+    @costs.push(cost_to_others(winner.value, @main, rerun))
+  }
+
   @rerun = none
   1
+}
+
+// A team that only loses here needs no search, since the same winners would be best without it.
+fn Contest.next_party(edit self) -> Party {
+  while @passed < @main.best.size {
+    winner = @market.offers[@main.best[@passed]]
+    if winner.team is some(team) and not @team_costs.has(team) { return :team(team) }
+    @passed += 1
+  }
+
+  :set(@market.offers[@main.best[@costs.size]].set)
+}
+
+fn won_by(team: Size, market: Market, main: Search) -> Int {
+  market.value_of(main.best.filter(index => market.offers[index].team == team))
 }
 
 fn Contest.wind_up(edit self) {
@@ -135,6 +162,28 @@ fn Contest.report(self, edit all: List<Verdict>) {
   claim every offer in @main.best { all.get(@market.offers[offer].position) is some(:won(_)) }
 
   for at, offer in @main.best { all[@market.offers[offer].position] = :won(@costs.get(at)) }
+}
+
+// Returns a cost for each of the caller's teams, which is the sum of its costs in the groups.
+pub fn team_costs(contests: [Contest], team_count: Size) -> List<Int?> {
+  var all = List<Int?>.filled(team_count, 0)
+  for contest in contests { contest.report_teams(edit all) }
+
+  all
+}
+
+fn Contest.report_teams(self, edit all: List<Int?>) {
+  for team, cost in @team_costs { all[team] = all[team].map(total => total + cost) }
+
+  for index in @main.best {
+    if @market.offers[index].team is some(team) and not @team_costs.has(team) { all[team] = none }
+  }
+
+  // Until the winners are settled, a team's losing offers might still win.
+  if @main.is_finished() { return }
+  for offer in @market.offers {
+    if offer.team is some(team) { all[team] = none }
+  }
 }
 
 // Just the contests' winners have won, and each has its contest's cost.

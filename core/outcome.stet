@@ -47,9 +47,10 @@ pub fn award(
   verdicts: [Verdict],
   upper_bound: Int,
   teams: [Team] = [],
+  team_costs: [Int?] = [],
 ) -> Outcome? {
   proved require auction.are_valid_goods(goods)
-  require verdicts.size == bids.size
+  require verdicts.size == bids.size, team_costs.size == teams.size
   claim if result is some(outcome) {
     are_distinct_bids(outcome.winners, bids)
       and accounts_for_goods(outcome.unused, outcome.winners, goods, bids)
@@ -78,7 +79,7 @@ pub fn award(
   }
 
   value = winners.sum(winner => winner.value)
-  statements = try statement.draw_up(goods, bids, teams, winners)
+  statements = try statement.draw_up(goods, bids, teams, winners, team_costs)
   Outcome { winners, unused, value, upper_bound, statements }
 }
 

@@ -14,10 +14,23 @@ pub data Statement {
 
   // How much the winners hold of each good, in the goods' order. Those with none are left out.
   holdings: Map<Text, Int>,
+
+  // How much more everyone else would have won in all, had the team made no bids. This is what to
+  // bill the team, and its winners' own costs don't add up to it. It's between 0 and `value`, and
+  // is none unless all the searches behind it finished.
+  cost_to_others: Int?,
 }
 
-// Returns none if the winners take some team past its limit or a quota.
-pub fn draw_up(goods: [Good], bids: [Bid], teams: [Team], winners: [Winner]) -> List<Statement>? {
+// Returns none if the winners take some team past its limit or a quota, or a cost is impossible.
+pub fn draw_up(
+  goods: [Good],
+  bids: [Bid],
+  teams: [Team],
+  winners: [Winner],
+  costs: [Int?],
+) -> List<Statement>? {
+  require costs.size == teams.size
+
   if teams.is_empty() { return [] }
 
   var good_numbers = Map<Text, Size>()
@@ -25,14 +38,17 @@ pub fn draw_up(goods: [Good], bids: [Bid], teams: [Team], winners: [Winner]) -> 
 
   by_team = winners.group_by(winner => bids[winner.position].team)
   var statements = List<Statement>()
-  for team in teams {
+  for number, team in teams {
     won = by_team.get(team.name) else []
     holdings = holdings_of(won, bids, good_numbers)
     if team.limit is some(limit) and won.size > limit { return none }
     if team.quotas.any(((good, most)) => (holdings.get(good) else 0) > most) { return none }
 
     value = won.sum(winner => winner.value)
-    statements.push(Statement { name: team.name, winners: won, value, holdings })
+    cost_to_others = costs[number]
+    if cost_to_others is some(cost) and not (0 <= cost <= value) { return none }
+
+    statements.push(Statement { name: team.name, winners: won, value, holdings, cost_to_others })
   }
 
   statements

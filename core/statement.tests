@@ -11,7 +11,7 @@ const requests: List<Bid> = [
 ]
 
 // The team's statement, if every request wins.
-fn statement_for(team: Team) -> Statement? {
+fn statement_for(team: Team, cost: Int? = none) -> Statement? {
   winners = List.filled_by(requests.size, position => Winner {
     position,
     name: requests[position].name,
@@ -19,7 +19,7 @@ fn statement_for(team: Team) -> Statement? {
     cost_to_others: none,
   })
 
-  statements = try draw_up(stock, requests, [team], winners)
+  statements = try draw_up(stock, requests, [team], winners, [cost])
   statements[0]
 }
 
@@ -33,4 +33,9 @@ test "winners that break a limit or a quota get no statements" {
   most = each(0..=4)
   expect (statement_for(Team { name: "Film", limit: most }) is none) == (most < 2)
   expect (statement_for(Team { name: "Film", quotas: [("lens", most)] }) is none) == (most < 3)
+}
+
+test "a team's cost has to be between 0 and its winners' total" {
+  cost = each(-1..=10)
+  expect (statement_for(Team { name: "Film" }, cost) is none) == (cost == -1 or cost == 10)
 }

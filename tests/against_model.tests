@@ -32,6 +32,10 @@ fn expect_agreement(goods: [Good], bids: [Bid], teams: [Team] = []) {
   for at, winner in outcome.winners {
     expect winner.cost_to_others == model.cost_to_others(goods, bids, won, won[at], teams)
   }
+
+  for at, statement in outcome.statements {
+    expect statement.cost_to_others == model.team_cost(goods, bids, won, teams[at], teams)
+  }
 }
 
 // With so few goods, labels and values, clashes and ties are common.
@@ -101,6 +105,13 @@ test "wherever the steps run out, what's reported is true" {
     expect outcome.value <= best <= outcome.upper_bound
     for winner in outcome.winners {
       if winner.cost_to_others is not none { expect unlimited.winners.has(winner) }
+    }
+
+    for at, statement in outcome.statements {
+      settled = unlimited.statements[at]
+      if statement.cost_to_others is some(cost) {
+        expect cost == settled.cost_to_others and statement.value == settled.value
+      }
     }
 
     step_limit += 20 + step_limit / 8

@@ -43,6 +43,12 @@ pub fn cost_to_others(
   best_value(goods, others(bids, winner), teams) - others(won, winner).sum(bid => bid.value)
 }
 
+// What everyone else would win had the team made no bids, less what they did win.
+pub fn team_cost(goods: [Good], bids: [Bid], won: [Bid], team: Team, teams: [Team]) -> Int {
+  best_value(goods, bids.filter(bid => bid.team != team.name), teams)
+    - won.filter(bid => bid.team != team.name).sum(bid => bid.value)
+}
+
 fn others(bids: [Bid], winner: Bid) -> List<Bid> {
   bids.filter(
     bid => bid.name != winner.name and (bid.one_of is none or bid.one_of != winner.one_of)

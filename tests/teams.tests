@@ -1,6 +1,7 @@
 // Worked examples of teams. F bids are Film's, N bids are News's, and the others name no team.
 
 import bundles { Bid, Good, InputError, Outcome, Team }
+import random
 
 const film = Team { name: "Film" }
 const news = Team { name: "News" }
@@ -35,20 +36,26 @@ fn summaries(outcome: Outcome) -> List<Text> {
   })
 }
 
-test "a team that outbids itself" {
+fn team_costs(outcome: Outcome) -> List<Int?> {
+  outcome.statements.map(statement => statement.cost_to_others)
+}
+
+test "a team isn't charged for outbidding itself" {
   outcome = bundles.pick(one_each(["camera"]), camera_bids(), teams: [film, news])
   expect winners(outcome) == [("F1", 400)]
   expect summaries(outcome) == ["Film: [F1] 500 [1 camera]", "News: [] 0 []"]
+  expect team_costs(outcome) == [100, 0]
 }
 
 fn pair_bids() -> List<Bid> {
   [bid("F1", 500, ["camera"]), bid("F2", 500, ["drone"]), bid("N1", 700, ["camera", "drone"])]
 }
 
-test "a team whose two bids outbid one rival together" {
+test "a team is charged for the rival that its two bids outbid together" {
   outcome = bundles.pick(one_each(["camera", "drone"]), pair_bids(), teams: [film, news])
   expect winners(outcome) == [("F1", 200), ("F2", 200)]
   expect summaries(outcome) == ["Film: [F1 F2] 1000 [1 camera, 1 drone]", "News: [] 0 []"]
+  expect team_costs(outcome) == [700, 0]
 }
 
 fn pick_two_of_three(step_limit: Int) -> Outcome {
@@ -70,6 +77,7 @@ test "a team at its limit gives up the bid that others would replace best" {
   outcome = pick_two_of_three(bundles.no_limit)
   expect winners(outcome) == [("X", 250), ("F2", 150), ("F3", 100)] and outcome.value == 1150
   expect summaries(outcome) == ["Film: [F2 F3] 700 [1 drone, 1 light]"]
+  expect team_costs(outcome) == [150]
 }
 
 test "a limit holds however few the steps are" {
@@ -77,6 +85,7 @@ test "a limit holds however few the steps are" {
     outcome = pick_two_of_three(step_limit)
     expect outcome.winners.count(winner => winner.name.starts_with("F")) <= 2
     expect outcome.upper_bound >= 1150
+    expect team_costs(outcome)[0] is none | some(150)
   }
 }
 
@@ -99,6 +108,7 @@ test "a team's winners share its quota, which reserves nothing" {
   expect winners(outcome) == [("F2", 410), ("F4", 210), ("N2", 0)] and outcome.value == 940
   expect outcome.unused == Map.of_pairs([("camera", 1)])
   expect summaries(outcome) == ["Film: [F2 F4] 900 [3 camera]", "News: [N2] 40 [1 camera]"]
+  expect team_costs(outcome) == [250, 0]
 }
 
 test "an empty bundle counts as a win, and a team with a limit of 0 wins nothing" {
@@ -113,6 +123,76 @@ test "an empty bundle counts as a win, and a team with a limit of 0 wins nothing
   outcome = bundles.pick(one_each(["camera"]), bids, teams: teams)
   expect winners(outcome) == [("X", 200), ("F2", 250)] and outcome.value == 550
   expect summaries(outcome) == ["Film: [F2] 300 []", "News: [] 0 []", "Sport: [] 0 []"]
+  expect team_costs(outcome) == [0, 0, 0]
+}
+
+test "neither a team nor a limit that it can't exceed joins its sites" {
+  var goods = List<Good>(), bids = List<Bid>()
+  for site in 0..2000 {
+    (camera, drone, light) = ("camera {site}", "drone {site}", "light {site}")
+    goods.extend(one_each([camera, drone, light]))
+    bids.push(Bid { ..bid("A{site}", 12, [camera, drone]), team: "A" })
+    bids.push(Bid { ..bid("B{site}", 11, [drone, light]), team: "B" })
+    bids.push(Bid { ..bid("C{site}", 10, [camera, light]), team: "C" })
+  }
+
+  teams = ["A", "B", "C"].map(name => Team { name, limit: 2000 })
+  outcome = bundles.pick(goods, bids, 1_000_000_000, teams)
+  expect outcome.is_best() and outcome.winners.all(winner => winner.cost_to_others == 11)
+  expect outcome.statements.map(statement => statement.winners.size) == [2000, 0, 0]
+  expect outcome.statements[0].value == 24_000 and team_costs(outcome) == [22_000, 0, 0]
+}
+
+// Runs the pair of bids and these others beside a group that's too hard to settle.
+fn pick_beside_hard_group(others: [Bid]) -> Outcome {
+  var rng = random.new(1)
+  goods = List.filled_by(40, i => Good { name: "g{i}", quantity: 1 })
+  hard = List.filled_by(200, i => Bid {
+    name: "b{i}",
+    value: rng.between(900, 1000),
+    bundle: rng.sample(goods, 4).map(good => (good.name, 1)),
+  })
+
+  teams = [Team { ..film, quotas: [("g1", 0)] }, news]
+  bundles.pick(goods + one_each(["camera", "drone"]), hard + pair_bids() + others, 200_000, teams)
+}
+
+test "an unfinished group withholds the cost of a team that only loses there, and no other's" {
+  outcome = pick_beside_hard_group([bid("N2", 1, ["g0", "g1", "g2", "g3"])])
+  expect not outcome.is_best() and outcome.statements[1].winners.is_empty()
+  expect team_costs(outcome) == [700, none]
+}
+
+test "a bid that could never win doesn't withhold its team's cost" {
+  hopeless = [bid("F3", 5000, ["g0", "g1"]), bid("N2", 0, ["g0"]), bid("N3", 9, ["g0", "g0"])]
+  outcome = pick_beside_hard_group(hopeless)
+  expect not outcome.is_best() and team_costs(outcome) == [700, 0]
+}
+
+test "a group's teams all get their costs before any of its winners does" {
+  bids = [
+    for_cameras("X", 9, 1),
+    for_cameras("F1", 8, 1),
+    for_cameras("N1", 7, 1),
+    for_cameras("Y", 6, 1),
+  ]
+  var were_teams_ahead = false
+  for step_limit in 0..500 {
+    outcome = bundles.pick([Good { name: "camera", quantity: 3 }], bids, step_limit, [film, news])
+    has_own_cost = outcome.winners.any(winner => winner.cost_to_others is not none)
+    if has_own_cost { expect team_costs(outcome) == [6, 6] }
+    if not has_own_cost and team_costs(outcome) == [6, 6] { were_teams_ahead = true }
+  }
+
+  expect were_teams_ahead
+}
+
+// A search for each of them would take 100 million steps.
+test "teams that only lose take no steps" {
+  teams = List.filled_by(5000, i => Team { name: "t{i}" })
+  bids = List.filled_by(5000, i => Bid { ..bid("b{i}", i + 1, ["camera"]), team: teams[i].name })
+  outcome = bundles.pick(one_each(["camera"]), bids, 1_000_000, teams)
+  expect team_costs(outcome) == List<Int?>.filled(4999, 0) + [4999]
 }
 
 fn refusal(bids: [Bid], teams: [Team]) -> InputError? {
