@@ -19,8 +19,8 @@ pub type Contest {
   // The winners' costs that are known so far, in the order of `main.best`.
   pub readonly costs: List<Int> = [],
 
-  // The search for the next cost.
-  rerun: Search? = none,
+  // The search for the next cost. It's boxed because few contests have one at the same time.
+  rerun: Box<Search>? = none,
 }
   claim @costs.is_empty() or @main.is_finished()
   claim @main.is_sound(@market) and @main.absent is none
@@ -100,7 +100,7 @@ fn Contest.advance(edit self, room: Size) -> Int {
 
   edit rerun = @rerun else {
     party = @next_party()
-    @rerun = @main.without(@market, party)
+    @rerun = Box.of(@main.without(@market, party))
     return @market.size()
   }
 
