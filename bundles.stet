@@ -54,16 +54,27 @@ pub fn pick(
   claim if succeeds { outcome.has_fair_costs(result.winners) }
   claim if succeeds { result.value == result.winners.sum(winner => winner.value) }
 
-  // No selection is worth more than the upper bound, nor than winners that are called the best.
+  // No team wins more than it may, and its statement says just what it won.
   claim if succeeds {
-    result.value <= result.upper_bound and is_upper_bound(result.upper_bound, goods, bids)
+    every team in teams { outcome.selection_of(result.winners).is_within(bids, team) }
   }
 
-  claim if succeeds and result.is_best() { is_upper_bound(result.value, goods, bids) }
-  claim if succeeds { outcome.has_exact_costs(result.winners, goods, bids) }
+  claim if succeeds {
+    statement.are_true(result.statements, result.winners, bids, teams)
+  }
+
+  claim if succeeds { statement.have_fair_costs(result.statements) }
+
+  // No selection is worth more than the upper bound, nor than winners that are called the best.
+  claim if succeeds {
+    result.value <= result.upper_bound and is_upper_bound(result.upper_bound, goods, bids, teams)
+  }
+
+  claim if succeeds and result.is_best() { is_upper_bound(result.value, goods, bids, teams) }
+  claim if succeeds { outcome.has_exact_costs(result.winners, goods, bids, teams) }
 
   // However few the steps are, someone wins if anyone can. A bid of 0 never does.
-  claim if succeeds { result.value > 0 or is_upper_bound(0, goods, bids) }
+  claim if succeeds { result.value > 0 or is_upper_bound(0, goods, bids, teams) }
   claim if succeeds {
     every winner in result.winners { winner.value > 0 }
   }
@@ -75,7 +86,7 @@ pub fn pick(
   }
 
   auction.validate(goods, bids, teams)
-  caps = caps_of(teams)
+  caps = caps_of(teams, proof_only(goods))
   var market = Market.of(goods, bids, teams, caps)
   spec whole = market
   plenty.drop_plentiful_needs(edit market, goods.size + caps.size)
@@ -92,11 +103,11 @@ pub fn pick(
 
   proof {
     combining.likes_are_parts(parts, market, markets_of(contests), whole)
-    combining.bounds_add_up(markets_of(contests), whole, goods, bids, bounds)
-    outcome.winners_can_win(awarded, goods, bids)
-    winners_are_the_contests(awarded.winners, verdicts, contests, whole, goods, bids)
-    costs_are_exact(awarded.winners, verdicts, contests, whole, goods, bids)
-    someone_wins(contests, whole, goods, bids)
+    combining.bounds_add_up(markets_of(contests), whole, goods, bids, teams, bounds)
+    outcome.winners_can_win(awarded, goods, bids, teams)
+    winners_are_the_contests(awarded.winners, verdicts, contests, whole, goods, bids, teams)
+    costs_are_exact(awarded.winners, verdicts, contests, whole, goods, bids, teams)
+    someone_wins(contests, whole, goods, bids, teams)
     prove if contest.are_finished(contests) {
       bounds.sum() == contests.sum(group => group.main.best_value)
     }

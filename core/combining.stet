@@ -1,13 +1,19 @@
 // Why what's true of each group's market is true of the caller's auction. It's all proof.
 
-import ./auction { Bid, Good }
+import ./auction { Bid, Good, Team }
 import ./groups { are_parts_of }
 import ./market { Market, Offer, demand_in, has_position, value_in }
 import ./selection { Selection, is_exact_cost, is_upper_bound, value_at }
 
 // The groups are the parts of a market that stands for the auction.
-pub spec fn divide_auction(groups: [Market], whole: Market, goods: [Good], bids: [Bid]) -> Bool {
-  whole.is_valid() and whole.stands_for(goods, bids) and are_parts_of(groups, whole)
+pub spec fn divide_auction(
+  groups: [Market],
+  whole: Market,
+  goods: [Good],
+  bids: [Bid],
+  teams: [Team],
+) -> Bool {
+  whole.is_valid() and whole.stands_for(goods, bids, teams) and are_parts_of(groups, whole)
 }
 
 // Markets that are alike can be swapped for each other, both the whole and its parts.
@@ -32,11 +38,12 @@ pub proof fn bounds_add_up(
   whole: Market,
   goods: [Good],
   bids: [Bid],
+  teams: [Team],
   bounds: [Int],
 ) {
-  require divide_auction(groups, whole, goods, bids), bounds.size == groups.size
+  require divide_auction(groups, whole, goods, bids, teams), bounds.size == groups.size
   require every i, group in groups { group.is_upper_bound(bounds[i], none) }
-  claim is_upper_bound(bounds.sum(), goods, bids)
+  claim is_upper_bound(bounds.sum(), goods, bids, teams)
 }
 
 // The other groups get the same with the winner as without it, so a cost within its group is its
@@ -46,14 +53,14 @@ pub proof fn cost_is_exact(
   whole: Market,
   goods: [Good],
   bids: [Bid],
+  teams: [Team],
   at: Int,
   winners: Selection,
   winner: Offer,
   cost: Int,
 ) {
-  require divide_auction(groups, whole, goods, bids),
-    auction.are_valid_goods(goods),
-    auction.are_valid_bids(bids, goods),
+  require divide_auction(groups, whole, goods, bids, teams),
+    auction.is_valid(goods, bids, teams),
     0 <= at < groups.size
 
   spec group = groups[at]
@@ -63,22 +70,22 @@ pub proof fn cost_is_exact(
   require any offer in group.offers { offer == winner }, winners.has(winner.position)
   require group.is_best_value(won - winner.value + cost, :set(winner.set))
 
-  claim is_exact_cost(cost, winner.position, goods, bids)
+  claim is_exact_cost(cost, winner.position, goods, bids, teams)
 
-  best_exists(goods, bids, Selection { positions: [] })
+  best_exists(goods, bids, teams, Selection { positions: [] })
   prove every best: Selection {
     every others: Selection {
-      if best.is_best(goods, bids, none)
+      if best.is_best(goods, bids, teams, none)
           and group.admits(others, :set(winner.set))
           and value_in(group.offers, others) == won - winner.value + cost {
-        is_exact_cost(cost, winner.position, goods, bids)
+        is_exact_cost(cost, winner.position, goods, bids, teams)
       }
     }
   } by {
     beside = swapped(whole, group, winners, best)
-    swap_in_group(groups, whole, goods, bids, at, winners, best)
-    prove beside.is_best(goods, bids, none) and beside.has(winner.position)
-    best_without_winner(groups, whole, goods, bids, at, beside, winner, others)
+    swap_in_group(groups, whole, goods, bids, teams, at, winners, best)
+    prove beside.is_best(goods, bids, teams, none) and beside.has(winner.position)
+    best_without_winner(groups, whole, goods, bids, teams, at, beside, winner, others)
     prove winner.value == value_at(bids, winner.position)
   }
 }
@@ -89,37 +96,38 @@ proof fn best_without_winner(
   whole: Market,
   goods: [Good],
   bids: [Bid],
+  teams: [Team],
   at: Int,
   best: Selection,
   winner: Offer,
   others: Selection,
 ) {
-  require divide_auction(groups, whole, goods, bids), 0 <= at < groups.size
+  require divide_auction(groups, whole, goods, bids, teams), 0 <= at < groups.size
 
   spec group = groups[at]
   spec without = swapped(whole, group, others, best)
 
-  require best.is_best(goods, bids, none),
+  require best.is_best(goods, bids, teams, none),
     best.has(winner.position),
     any offer in group.offers { offer == winner }
   require group.admits(others, :set(winner.set)),
     group.is_upper_bound(value_in(group.offers, others), :set(winner.set))
 
-  claim without.is_best(goods, bids, winner.position)
+  claim without.is_best(goods, bids, teams, winner.position)
   claim without.value(bids)
     == best.value(bids) - value_in(group.offers, best) + value_in(group.offers, others)
 
-  prove market.are_from(group.offers, bids)
-  swap_in_group(groups, whole, goods, bids, at, others, best)
+  prove market.are_from(group.offers, bids, teams)
+  swap_in_group(groups, whole, goods, bids, teams, at, others, best)
 
   // Its alternatives in the group are left out, and any elsewhere would have won beside it.
-  prove without.can_win_without(goods, bids, winner.position)
+  prove without.can_win_without(goods, bids, teams, winner.position)
   prove every rival: Selection {
-    if rival.can_win_without(goods, bids, winner.position) {
+    if rival.can_win_without(goods, bids, teams, winner.position) {
       rival.value(bids) <= without.value(bids)
     }
   } by {
-    swap_in_group(groups, whole, goods, bids, at, best, rival)
+    swap_in_group(groups, whole, goods, bids, teams, at, best, rival)
   }
 }
 
@@ -153,16 +161,17 @@ proof fn swap_in_group(
   whole: Market,
   goods: [Good],
   bids: [Bid],
+  teams: [Team],
   at: Int,
   inside: Selection,
   outside: Selection,
 ) {
-  require divide_auction(groups, whole, goods, bids), 0 <= at < groups.size
-  require groups[at].allows(inside), outside.can_win(goods, bids)
+  require divide_auction(groups, whole, goods, bids, teams), 0 <= at < groups.size
+  require groups[at].allows(inside), outside.can_win(goods, bids, teams)
 
   spec offers = groups[at].offers
   spec both = swapped(whole, groups[at], inside, outside)
-  claim both.can_win(goods, bids)
+  claim both.can_win(goods, bids, teams)
     and groups[at].allows(outside)
     and value_in(offers, both) == value_in(offers, inside)
   claim both.value(bids)
@@ -193,18 +202,18 @@ pub proof fn only_own_offers_count(group: Market, a: Selection, b: Selection) {
 
 // A selection that isn't the best can be improved, and that can't go on past the sum of all the
 // bids.
-proof fn best_exists(goods: [Good], bids: [Bid], start: Selection) {
-  require auction.are_valid_bids(bids, goods), start.can_win(goods, bids)
+proof fn best_exists(goods: [Good], bids: [Bid], teams: [Team], start: Selection) {
+  require auction.are_valid_bids(bids, goods), start.can_win(goods, bids, teams)
   decreases max(sum_of_all(bids) - start.value(bids), 0)
-  claim any best: Selection { best.is_best(goods, bids, none) }
+  claim any best: Selection { best.is_best(goods, bids, teams, none) }
 
-  if not start.is_best(goods, bids, none) {
+  if not start.is_best(goods, bids, teams, none) {
     prove every better: Selection {
-      if better.can_win(goods, bids) and better.value(bids) > start.value(bids) {
-        any best: Selection { best.is_best(goods, bids, none) }
+      if better.can_win(goods, bids, teams) and better.value(bids) > start.value(bids) {
+        any best: Selection { best.is_best(goods, bids, teams, none) }
       }
     } by {
-      best_exists(goods, bids, better)
+      best_exists(goods, bids, teams, better)
     }
   }
 }

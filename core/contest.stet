@@ -22,18 +22,32 @@ pub type Contest {
   // The search for the next cost. It's boxed because few contests have one at the same time.
   rerun: Box<Search>? = none,
 }
-  claim @costs.is_empty() or @main.is_finished()
+  claim (@costs.is_empty() and @team_costs.is_empty() and @passed == 0) or @main.is_finished()
   claim @main.is_sound(@market) and @main.absent is none
   claim if @rerun is some(rerun) {
     @main.is_finished()
       and rerun.is_sound(@market)
-      and winner_at(@market, @main, @costs.size) is some(winner)
-      and rerun.absent == :set(winner.set)
+      and rerun.absent is some(party)
+      and if party is :set(set) {
+        @passed == @main.best.size and winner_at(@market, @main, @costs.size)?.set == set
+      }
+  }
+  // The teams' costs come first.
+  claim @costs.is_empty() or @passed == @main.best.size
+  claim every at in 0..@passed {
+    winner_at(@market, @main, at) is some(winner)
+      and if winner.team is some(team) { @team_costs.has(team) }
   }
   // Each cost, and what the other winners get, add up to the most that the others could get alone.
   claim every at, cost in @costs {
     winner_at(@market, @main, at) is some(winner)
       and @market.is_best_value(@main.best_value - winner.value + cost, :set(winner.set))
+  }
+  claim every team, cost in @team_costs {
+    @market.is_best_value(
+      @main.best_value - @market.team_value(@main.best, team) + cost,
+      :team(team),
+    )
   }
 
 pub fn Contest.new(take market: Market) -> Contest {
@@ -119,6 +133,12 @@ fn Contest.advance(edit self, room: Size) -> Int {
 
 // A team that only loses here needs no search, since the same winners would be best without it.
 fn Contest.next_party(edit self) -> Party {
+  proved require @main.is_finished() and @rerun is none
+  claim identical(self, Contest { ..old self, passed: @passed })
+  claim if result is :set(set) {
+    @passed == @main.best.size and winner_at(@market, @main, @costs.size)?.set == set
+  }
+
   while @passed < @main.best.size {
     winner = @market.offers[@main.best[@passed]]
     if winner.team is some(team) and not @team_costs.has(team) { return :team(team) }
@@ -129,6 +149,8 @@ fn Contest.next_party(edit self) -> Party {
 }
 
 fn won_by(team: Size, market: Market, main: Search) -> Int {
+  claim result == market.team_value(main.best, team)
+
   market.value_of(main.best.filter(index => market.offers[index].team == team))
 }
 

@@ -5,8 +5,8 @@
 part proofs/market
 
 import ./auction { Bid, Good, Team, amount_of }
-import ./caps { Caps, Scope }
-import ./selection { Selection, amount_at, are_one_set, value_at }
+import ./caps { Caps, Scope, are_caps_of, caps_stand_for_teams }
+import ./selection { Selection, amount_at, are_one_set, is_by, value_at }
 import ./sums
 
 pub data Need { good: Size, amount: Int }
@@ -35,8 +35,8 @@ pub data Market { supply: List<Int>, offers: List<Offer> }
 data AlternativeSet { good: Size, name: Size }
 
 pub fn Market.of(goods: [Good], bids: [Bid], teams: [Team], caps: Caps) -> Market {
-  proved require auction.are_valid_goods(goods) and auction.are_valid_bids(bids, goods)
-  claim result.is_valid() and result.stands_for(goods, bids)
+  proved require auction.is_valid(goods, bids, teams) and are_caps_of(caps, teams)
+  claim result.is_valid() and result.stands_for(goods, bids, teams)
   claim result.limits_sets(goods.size + caps.size)
 
   var supply = goods.map(good => good.quantity) + caps.values(), good_numbers = Map<Text, Size>()
@@ -47,27 +47,34 @@ pub fn Market.of(goods: [Good], bids: [Bid], teams: [Team], caps: Caps) -> Marke
   }
 
   var team_numbers = Map<Text, Size>()
-  for number, team in teams { team_numbers[team.name] = number }
+  for number, team in teams {
+    invariant every i in 0..number { team_numbers.get(teams[i].name) == i }
+
+    team_numbers[team.name] = number
+  }
 
   var offers = List<Offer>(), sets = Map<Text, AlternativeSet>()
   for position, bid in bids {
-    invariant supplies(supply, goods) and numbers_sets(sets, goods, bids, supply.size)
+    invariant supplies(supply, goods, caps)
+      and numbers_sets(sets, bids, goods.size + caps.size, supply.size)
     invariant every offer in offers {
       offer.position < position
         and offer.is_valid(supply.size)
-        and restates(offer, goods, bids, sets)
+        and restates(offer, goods, bids, caps, sets)
+        and has_its_team(offer, bids, teams)
     }
 
     invariant have_distinct_positions(offers)
-    invariant every at in 0..position { has_position(offers, at) or is_hopeless(bids[at], goods) }
+    invariant every at in 0..position {
+      has_position(offers, at) or is_hopeless(bids[at], goods) or breaks_a_cap(bids[at], caps)
+    }
 
     if bid.value == 0 { continue }
     var needs = needs_of(bid, goods, good_numbers) else continue
-    var team: Size? = none
-    if bid.team is some(name) {
-      needs.extend(cap_needs(name, needs, goods, caps) else continue)
-      team = team_numbers[name]
-    }
+    needs.extend(cap_needs(bid, needs, goods, caps) else continue)
+    prove are_valid_needs(needs, goods.size + caps.size)
+      and needs_bundle(needs, bid, goods)
+      and needs_caps(needs, bid, goods, caps)
 
     var set = position
     if bid.one_of is some(label) {
@@ -77,12 +84,13 @@ pub fn Market.of(goods: [Good], bids: [Bid], teams: [Team], caps: Caps) -> Marke
       set = shared.name
     }
 
+    team = bid.team.map(name => team_numbers[name])
     offers.push(Offer { position, value: bid.value, set, team, needs })
   }
 
   market = Market { supply, offers }
-  proof restating_keeps_selections(market, goods, bids, sets)
-  proof sets_are_limited(market, goods, bids, sets)
+  proof restating_keeps_selections(market, goods, bids, teams, caps, sets)
+  proof sets_are_limited(market, goods, bids, teams, caps, sets)
   market
 }
 
@@ -92,9 +100,7 @@ fn needs_of(bid: Bid, goods: [Good], good_numbers: Map<Text, Size>) -> List<Need
   proved require every number, good in goods { good_numbers.get(good.name) == number }
   claim if result is none { is_hopeless(bid, goods) }
   claim if result is some(needs) {
-    are_valid_needs(needs, goods.size) and every number, good in goods {
-      amount_in(needs, number) == amount_of(bid.bundle, good.name)
-    }
+    are_valid_needs(needs, goods.size) and needs_bundle(needs, bid, goods)
   }
 
   var amounts = Map<Size, Int>()
@@ -122,16 +128,34 @@ fn needs_of(bid: Bid, goods: [Good], good_numbers: Map<Text, Size>) -> List<Need
   needs
 }
 
-// What one of a team's bids takes from its caps, given what it `needs` of the caller's goods.
+// What a bid takes from its team's caps, given what it `needs` of the caller's goods.
 // Returns none if the bid would break one by itself.
-fn cap_needs(team: Text, needs: [Need], goods: [Good], caps: Caps) -> List<Need>? {
+fn cap_needs(bid: Bid, needs: [Need], goods: [Good], caps: Caps) -> List<Need>? {
+  proved require auction.are_valid_goods(goods) and auction.is_valid_bundle(bid.bundle, goods)
+  proved require are_valid_needs(needs, goods.size) and needs_bundle(needs, bid, goods)
+  claim if result is none { breaks_a_cap(bid, caps) }
+  claim if result is some(taken) {
+    are_valid_needs(taken, goods.size + caps.size)
+      and (every need in taken { need.good >= goods.size })
+      and needs_caps(taken, bid, goods, caps)
+  }
+
+  team = bid.team else return []
   var taken = List<Need>()
   if caps.position(Scope { team, good: none }) is some(cap) {
     if caps.value_at(cap) < 1 { return none }
     taken.push(Need { good: goods.size + cap, amount: 1 })
   }
 
-  for need in needs {
+  for at, need in needs {
+    invariant are_valid_needs(taken, goods.size + caps.size)
+    invariant every each in taken { each.good >= goods.size }
+    invariant every cap, entry in caps.entry_list() {
+      amount_in(taken, goods.size + cap)
+        == if is_counted(entry.key, needs[..at], goods) { entry.key.taken_by(bid) } else { 0 }
+    }
+
+    proof amount_is_listed(needs, goods.size, need.good)
     cap = caps.position(Scope { team, good: goods[need.good].name }) else continue
     if caps.value_at(cap) < need.amount { return none }
     taken.push(Need { good: goods.size + cap, amount: need.amount })
@@ -252,6 +276,14 @@ pub spec fn Market.total_value(self, indexes: [Size]) -> Int {
   indexes.sum(index => @value_at(index))
 }
 
+pub spec fn Market.team_value(self, indexes: [Size], team: Int) -> Int {
+  indexes.sum(index => if index < @offers.size and @offers[index].team == team {
+    @value_at(index)
+  } else {
+    0
+  })
+}
+
 pub spec fn Market.total_amount(self, indexes: [Size], good: Int) -> Int {
   indexes.sum(index => @amount_at(index, good))
 }
@@ -346,28 +378,38 @@ pub spec fn Market.selection_of(self, indexes: [Size]) -> Selection {
   }
 }
 
-// The market has the auction's selections and no others, with the same values and sets.
-pub spec fn Market.stands_for(self, goods: [Good], bids: [Bid]) -> Bool {
-  are_from(@offers, bids)
+// The market has the auction's selections and no others, with the same values, sets and teams.
+pub spec fn Market.stands_for(self, goods: [Good], bids: [Bid], teams: [Team]) -> Bool {
+  are_from(@offers, bids, teams)
     and (every selection: Selection {
-      if selection.can_win(goods, bids) {
+      if selection.can_win(goods, bids, teams) {
         @allows(selection) and value_in(@offers, selection) == selection.value(bids)
       }
     })
     and every selection: Selection {
-      if @allows(selection) and is_among(selection, @offers) { selection.can_win(goods, bids) }
+      if @allows(selection) and is_among(selection, @offers) {
+        selection.can_win(goods, bids, teams)
+      }
     }
 }
 
-pub spec fn are_from(offers: [Offer], bids: [Bid]) -> Bool {
+pub spec fn are_from(offers: [Offer], bids: [Bid], teams: [Team]) -> Bool {
   (every offer in offers {
-    offer.position < bids.size and offer.value == bids[offer.position].value
+    offer.position < bids.size
+      and offer.value == bids[offer.position].value
+      and has_its_team(offer, bids, teams)
   })
     and every a in offers {
       every b in offers {
         (a.set == b.set) == are_one_set(bids, a.position, b.position)
       }
     }
+}
+
+spec fn has_its_team(offer: Offer, bids: [Bid], teams: [Team]) -> Bool {
+  every number, team in teams {
+    (offer.team == number) == is_by(bids, offer.position, team.name)
+  }
 }
 
 pub spec fn is_among(selection: Selection, offers: [Offer]) -> Bool {

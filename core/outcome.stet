@@ -2,7 +2,7 @@
 // bids and takes nothing on trust from the search, so a bug there can't overcommit anything.
 
 import ./auction { Bid, Good, Team, amount_of }
-import ./selection { Selection, amount_at, is_exact_cost, value_at }
+import ./selection { Selection, amount_at, is_by, is_exact_cost, value_at }
 import ./statement { Statement }
 import ./sums
 
@@ -49,7 +49,7 @@ pub fn award(
   teams: [Team] = [],
   team_costs: [Int?] = [],
 ) -> Outcome? {
-  proved require auction.are_valid_goods(goods)
+  proved require auction.are_valid_goods(goods) and auction.are_valid_bids(bids, goods)
   require verdicts.size == bids.size, team_costs.size == teams.size
   claim if result is some(outcome) {
     are_distinct_bids(outcome.winners, bids)
@@ -59,6 +59,13 @@ pub fn award(
       and outcome.value == outcome.winners.sum(winner => winner.value)
       and outcome.upper_bound == upper_bound
       and follows_verdicts(outcome.winners, verdicts)
+  }
+
+  claim if result is some(outcome) {
+    statement.are_true(outcome.statements, outcome.winners, bids, teams)
+      and statement.keep_limits(outcome.statements, bids, teams)
+      and statement.have_fair_costs(outcome.statements)
+      and every number, each in outcome.statements { each.cost_to_others == team_costs[number] }
   }
 
   var unused = Map.of(goods, good => (good.name, good.quantity))
@@ -141,9 +148,11 @@ pub spec fn has_fair_costs(winners: [Winner]) -> Bool {
   }
 }
 
-pub spec fn has_exact_costs(winners: [Winner], goods: [Good], bids: [Bid]) -> Bool {
+pub spec fn has_exact_costs(winners: [Winner], goods: [Good], bids: [Bid], teams: [Team]) -> Bool {
   every winner in winners {
-    if winner.cost_to_others is some(cost) { is_exact_cost(cost, winner.position, goods, bids) }
+    if winner.cost_to_others is some(cost) {
+      is_exact_cost(cost, winner.position, goods, bids, teams)
+    }
   }
 }
 
@@ -163,7 +172,7 @@ spec fn label_of(winner: Winner, bids: [Bid]) -> Text? {
   if winner.position < bids.size { bids[winner.position].one_of } else { none }
 }
 
-spec fn granted(winners: [Winner], bids: [Bid], good: Text) -> Int {
+pub spec fn granted(winners: [Winner], bids: [Bid], good: Text) -> Int {
   winners.sum(winner => if winner.position < bids.size {
     amount_of(bids[winner.position].bundle, good)
   } else {
@@ -176,29 +185,58 @@ pub spec fn selection_of(winners: [Winner]) -> Selection {
 }
 
 // So no upper bound is below the winners' value.
-pub proof fn winners_can_win(outcome: Outcome, goods: [Good], bids: [Bid]) {
+pub proof fn winners_can_win(outcome: Outcome, goods: [Good], bids: [Bid], teams: [Team]) {
   require are_distinct_bids(outcome.winners, bids), respects_alternatives(outcome.winners, bids)
   require accounts_for_goods(outcome.unused, outcome.winners, goods, bids)
+  require statement.are_true(outcome.statements, outcome.winners, bids, teams)
+  require statement.keep_limits(outcome.statements, bids, teams)
 
   spec won = selection_of(outcome.winners)
-  claim won.can_win(goods, bids) and won.value(bids) == outcome.winners.sum(winner => winner.value)
+  claim won.can_win(goods, bids, teams)
+    and won.value(bids) == outcome.winners.sum(winner => winner.value)
+
+  totals_agree(outcome.winners, won, bids)
+  prove every number, team in teams { won.is_within(bids, team) } by {
+    team_is_distinct(outcome.winners, bids, team.name)
+    totals_agree(outcome.statements[number].winners, won.of_team(bids, team.name), bids)
+  }
+}
+
+proof fn team_is_distinct(winners: [Winner], bids: [Bid], team: Text) {
+  require are_distinct_bids(winners, bids)
+  claim are_distinct_bids(winners.filter(winner => is_by(bids, winner.position, team)), bids)
+}
+
+proof fn totals_agree(winners: [Winner], won: Selection, bids: [Bid]) {
+  require are_distinct_bids(winners, bids)
+  require every at in 0..bids.size {
+    won.has(at) == any winner in winners { winner.position == at }
+  }
+
+  claim won.value(bids) == winners.sum(winner => winner.value) and won.count(bids) == winners.size
+  claim every good: Text { won.demand(bids, good) == granted(winners, bids, good) }
 
   sums.sum_by_key(
-    outcome.winners,
+    winners,
     winner => winner.position,
     bids.size,
     winner => winner.value,
     at => if won.has(at) { value_at(bids, at) } else { 0 },
   )
-  prove every good in goods {
-    won.demand(bids, good.name) == granted(outcome.winners, bids, good.name)
-  } by {
+  sums.sum_by_key(
+    winners,
+    winner => winner.position,
+    bids.size,
+    _ => 1,
+    at => if won.has(at) { 1 } else { 0 },
+  )
+  prove every good: Text { won.demand(bids, good) == granted(winners, bids, good) } by {
     sums.sum_by_key(
-      outcome.winners,
+      winners,
       winner => winner.position,
       bids.size,
-      winner => amount_at(bids, winner.position, good.name),
-      at => if won.has(at) { amount_at(bids, at, good.name) } else { 0 },
+      winner => amount_at(bids, winner.position, good),
+      at => if won.has(at) { amount_at(bids, at, good) } else { 0 },
     )
   }
 }

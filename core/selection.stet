@@ -1,7 +1,7 @@
 // The words in which the claims say what the right answer is. These are written from the spec, in
-// terms of the caller's own goods and bids, and nothing here is built into the package.
+// terms of the caller's own goods, bids and teams, and nothing here is built into the package.
 
-import ./auction { Bid, Good, amount_of }
+import ./auction { Bid, Good, Team, amount_of }
 
 // Any set of bids at all, named by their positions in the caller's list. A number that's repeated,
 // or that's no bid's position, makes no difference.
@@ -18,42 +18,81 @@ pub spec fn Selection.demand(self, bids: [Bid], good: Text) -> Int {
   range_list(0, bids.size).sum(at => if @has(at) { amount_at(bids, at, good) } else { 0 })
 }
 
-// There's enough of every good for the whole bundles, and no two of the bids are alternatives.
-pub spec fn Selection.can_win(self, goods: [Good], bids: [Bid]) -> Bool {
-  (every good in goods { @demand(bids, good.name) <= good.quantity }) and every a in 0..bids.size {
-    every b in 0..bids.size {
-      if @has(a) and @has(b) and are_one_set(bids, a, b) { a == b }
-    }
-  }
+pub spec fn Selection.count(self, bids: [Bid]) -> Int {
+  range_list(0, bids.size).sum(at => if @has(at) { 1 } else { 0 })
 }
 
-pub spec fn is_upper_bound(bound: Int, goods: [Good], bids: [Bid]) -> Bool {
+// Just those of the selected bids that the team made.
+pub spec fn Selection.of_team(self, bids: [Bid], team: Text) -> Selection {
+  claim every at: Int { result.has(at) == (@has(at) and is_by(bids, at, team)) }
+
+  Selection { positions: @positions.filter(at => is_by(bids, at, team)) }
+}
+
+// The team has no more bids than its limit, and they ask for no more than any of its quotas.
+pub spec fn Selection.is_within(self, bids: [Bid], team: Team) -> Bool {
+  own = @of_team(bids, team.name)
+  (if team.limit is some(limit) { own.count(bids) <= limit })
+    and every quota in team.quotas { own.demand(bids, quota.0) <= quota.1 }
+}
+
+// There's enough of every good for the whole bundles, every team is within its limit and quotas,
+// and no two of the bids are alternatives.
+pub spec fn Selection.can_win(self, goods: [Good], bids: [Bid], teams: [Team]) -> Bool {
+  (every good in goods { @demand(bids, good.name) <= good.quantity })
+    and (every team in teams { @is_within(bids, team) })
+    and every a in 0..bids.size {
+      every b in 0..bids.size {
+        if @has(a) and @has(b) and are_one_set(bids, a, b) { a == b }
+      }
+    }
+}
+
+pub spec fn is_upper_bound(bound: Int, goods: [Good], bids: [Bid], teams: [Team]) -> Bool {
   every selection: Selection {
-    if selection.can_win(goods, bids) { selection.value(bids) <= bound }
+    if selection.can_win(goods, bids, teams) { selection.value(bids) <= bound }
   }
 }
 
 // The selection can win, and has neither the bid at `absent`, if there is one, nor its
 // alternatives.
-pub spec fn Selection.can_win_without(self, goods: [Good], bids: [Bid], absent: Size?) -> Bool {
-  @can_win(goods, bids)
+pub spec fn Selection.can_win_without(
+  self,
+  goods: [Good],
+  bids: [Bid],
+  teams: [Team],
+  absent: Size?,
+) -> Bool {
+  @can_win(goods, bids, teams)
     and if absent is some(position) {
       every at in 0..bids.size { not (@has(at) and are_one_set(bids, position, at)) }
     }
 }
 
-pub spec fn Selection.is_best(self, goods: [Good], bids: [Bid], absent: Size?) -> Bool {
-  @can_win_without(goods, bids, absent) and every other: Selection {
-    if other.can_win_without(goods, bids, absent) { other.value(bids) <= @value(bids) }
+pub spec fn Selection.is_best(
+  self,
+  goods: [Good],
+  bids: [Bid],
+  teams: [Team],
+  absent: Size?,
+) -> Bool {
+  @can_win_without(goods, bids, teams, absent) and every other: Selection {
+    if other.can_win_without(goods, bids, teams, absent) { other.value(bids) <= @value(bids) }
   }
 }
 
 // The bid is in a best selection. The cost is the most that the others could win without it and its
 // alternatives, less what they win beside it.
-pub spec fn is_exact_cost(cost: Int, position: Size, goods: [Good], bids: [Bid]) -> Bool {
+pub spec fn is_exact_cost(
+  cost: Int,
+  position: Size,
+  goods: [Good],
+  bids: [Bid],
+  teams: [Team],
+) -> Bool {
   any beside: Selection {
-    beside.is_best(goods, bids, none) and beside.has(position) and any without: Selection {
-      without.is_best(goods, bids, position)
+    beside.is_best(goods, bids, teams, none) and beside.has(position) and any without: Selection {
+      without.is_best(goods, bids, teams, position)
         and cost == without.value(bids) - (beside.value(bids) - value_at(bids, position))
     }
   }
@@ -64,6 +103,10 @@ pub spec fn are_one_set(bids: [Bid], a: Int, b: Int) -> Bool {
   0 <= a < bids.size
     and 0 <= b < bids.size
     and (a == b or (bids[a].one_of is not none and bids[a].one_of == bids[b].one_of))
+}
+
+pub spec fn is_by(bids: [Bid], at: Int, team: Text) -> Bool {
+  0 <= at < bids.size and bids[at].team == team
 }
 
 pub spec fn value_at(bids: [Bid], at: Int) -> Int {

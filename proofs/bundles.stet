@@ -11,18 +11,19 @@ proof fn costs_are_exact(
   whole: Market,
   goods: [Good],
   bids: [Bid],
+  teams: [Team],
 ) {
   spec markets = markets_of(contests)
 
-  require auction.are_valid_goods(goods), auction.are_valid_bids(bids, goods)
-  require combining.divide_auction(markets, whole, goods, bids)
+  require auction.is_valid(goods, bids, teams)
+  require combining.divide_auction(markets, whole, goods, bids, teams)
   require contest.reports(verdicts, contests), outcome.follows_verdicts(winners, verdicts)
 
-  claim outcome.has_exact_costs(winners, goods, bids)
+  claim outcome.has_exact_costs(winners, goods, bids, teams)
 
   prove every i, group in contests {
     every at, cost in group.costs {
-      is_exact_cost(cost, group.market.offers[group.main.best[at]].position, goods, bids)
+      is_exact_cost(cost, group.market.offers[group.main.best[at]].position, goods, bids, teams)
     }
   } by {
     search.best_is_a_selection(group.main, group.market)
@@ -31,6 +32,7 @@ proof fn costs_are_exact(
       whole,
       goods,
       bids,
+      teams,
       i,
       group.market.selection_of(group.main.best),
       group.market.offers[group.main.best[at]],
@@ -46,11 +48,13 @@ proof fn winners_are_the_contests(
   whole: Market,
   goods: [Good],
   bids: [Bid],
+  teams: [Team],
 ) {
   spec markets = markets_of(contests)
   spec won = outcome.selection_of(winners)
 
-  require combining.divide_auction(markets, whole, goods, bids), won.can_win(goods, bids)
+  require combining.divide_auction(markets, whole, goods, bids, teams),
+    won.can_win(goods, bids, teams)
   require contest.reports(verdicts, contests), outcome.follows_verdicts(winners, verdicts)
 
   claim won.value(bids) == contests.sum(group => group.main.best_value)
@@ -73,15 +77,21 @@ proof fn winners_are_the_contests(
   }
 }
 
-proof fn someone_wins(contests: [Contest], whole: Market, goods: [Good], bids: [Bid]) {
+proof fn someone_wins(
+  contests: [Contest],
+  whole: Market,
+  goods: [Good],
+  bids: [Bid],
+  teams: [Team],
+) {
   spec markets = markets_of(contests)
 
-  require combining.divide_auction(markets, whole, goods, bids)
+  require combining.divide_auction(markets, whole, goods, bids, teams)
 
-  claim contests.sum(group => group.main.best_value) > 0 or is_upper_bound(0, goods, bids)
+  claim contests.sum(group => group.main.best_value) > 0 or is_upper_bound(0, goods, bids, teams)
 
   prove every group in contests { group.main.best_value >= 0 }
   if contests.sum(group => group.main.best_value) <= 0 {
-    combining.bounds_add_up(markets, whole, goods, bids, contests.map(_ => 0))
+    combining.bounds_add_up(markets, whole, goods, bids, teams, contests.map(_ => 0))
   }
 }

@@ -7,81 +7,121 @@ spec fn is_hopeless(bid: Bid, goods: [Good]) -> Bool {
   bid.value == 0 or any good in goods { amount_of(bid.bundle, good.name) > good.quantity }
 }
 
-// The caller's goods come first, and then there's one of each other.
-spec fn supplies(supply: [Int], goods: [Good]) -> Bool {
-  supply.size >= goods.size and every good in 0..supply.size {
-    supply[good] == if good < goods.size { goods[good].quantity } else { 1 }
+spec fn breaks_a_cap(bid: Bid, caps: Caps) -> Bool {
+  any entry in caps.entry_list() { entry.key.taken_by(bid) > entry.value }
+}
+
+// The caller's goods come first, then the caps, and then there's one of each other.
+spec fn supplies(supply: [Int], goods: [Good], caps: Caps) -> Bool {
+  supply.size >= goods.size + caps.size
+    and (every number, good in goods { supply[number] == good.quantity })
+    and (every cap, entry in caps.entry_list() { supply[goods.size + cap] == entry.value })
+    and every good in goods.size + caps.size..supply.size { supply[good] == 1 }
+}
+
+spec fn needs_bundle(needs: [Need], bid: Bid, goods: [Good]) -> Bool {
+  every number, good in goods { amount_in(needs, number) == amount_of(bid.bundle, good.name) }
+}
+
+spec fn needs_caps(needs: [Need], bid: Bid, goods: [Good], caps: Caps) -> Bool {
+  every cap, entry in caps.entry_list() {
+    amount_in(needs, goods.size + cap) == entry.key.taken_by(bid)
+  }
+}
+
+// The cap is on wins, or on one of the goods that are needed.
+spec fn is_counted(scope: Scope, needs: [Need], goods: [Good]) -> Bool {
+  scope.good is none or any need in needs {
+    need.good < goods.size and goods[need.good].name == scope.good
   }
 }
 
 // Each set has a good of its own, and is named for one of its bids.
 spec fn numbers_sets(
   sets: Map<Text, AlternativeSet>,
-  goods: [Good],
   bids: [Bid],
+  first_good: Int,
   good_count: Int,
 ) -> Bool {
   (every label, set in sets {
-    goods.size <= set.good < good_count and set.name < bids.size and bids[set.name].one_of == label
+    first_good <= set.good < good_count and set.name < bids.size and bids[set.name].one_of == label
   })
     and every label, set in sets {
       every other_label, other in sets { set.good != other.good or label == other_label }
     }
 }
 
-// The offer needs its bid's bundle, and its set's good if it has one, and nothing else.
+// The offer needs its bid's bundle, its team's caps, and its set's good if it has one, and nothing
+// else.
 spec fn restates(
   offer: Offer,
   goods: [Good],
   bids: [Bid],
+  caps: Caps,
   sets: Map<Text, AlternativeSet>,
 ) -> Bool {
   bid = bids.get(offer.position) else return false
   offer.value == bid.value
-    and (every number, good in goods {
-      amount_in(offer.needs, number) == amount_of(bid.bundle, good.name)
-    })
+    and needs_bundle(offer.needs, bid, goods)
+    and needs_caps(offer.needs, bid, goods, caps)
     and match bid.one_of {
-      none => offer.set == offer.position and every need in offer.needs { need.good < goods.size }
+      none => offer.set == offer.position
+        and every need in offer.needs { need.good < goods.size + caps.size }
       some(label) => sets.get(label) is some(set)
         and offer.set == set.name
         and amount_in(offer.needs, set.good) == 1
-        and every need in offer.needs { need.good < goods.size or need.good == set.good }
+        and every need in offer.needs {
+          need.good < goods.size + caps.size or need.good == set.good
+        }
     }
 }
 
-spec fn Market.restates(self, goods: [Good], bids: [Bid], sets: Map<Text, AlternativeSet>) -> Bool {
+spec fn Market.restates(
+  self,
+  goods: [Good],
+  bids: [Bid],
+  teams: [Team],
+  caps: Caps,
+  sets: Map<Text, AlternativeSet>,
+) -> Bool {
   auction.are_valid_bids(bids, goods)
     and @is_valid()
-    and supplies(@supply, goods)
-    and numbers_sets(sets, goods, bids, @supply.size)
-    and (every offer in @offers { restates(offer, goods, bids, sets) })
-    and every at, bid in bids { has_position(@offers, at) or is_hopeless(bid, goods) }
+    and are_caps_of(caps, teams)
+    and supplies(@supply, goods, caps)
+    and numbers_sets(sets, bids, goods.size + caps.size, @supply.size)
+    and (every offer in @offers {
+      restates(offer, goods, bids, caps, sets) and has_its_team(offer, bids, teams)
+    })
+    and every at, bid in bids {
+      has_position(@offers, at) or is_hopeless(bid, goods) or breaks_a_cap(bid, caps)
+    }
 }
 
 proof fn restating_keeps_selections(
   market: Market,
   goods: [Good],
   bids: [Bid],
+  teams: [Team],
+  caps: Caps,
   sets: Map<Text, AlternativeSet>,
 ) {
-  require market.restates(goods, bids, sets)
-  claim market.stands_for(goods, bids)
+  require market.restates(goods, bids, teams, caps, sets)
+  claim market.stands_for(goods, bids, teams)
 
   prove every selection: Selection {
-    if selection.can_win(goods, bids) {
+    if selection.can_win(goods, bids, teams) {
       market.allows(selection) and value_in(market.offers, selection) == selection.value(bids)
     }
   } by {
-    allows_winners(market, goods, bids, sets, selection)
+    allows_winners(market, goods, bids, teams, caps, sets, selection)
   }
 
   prove every selection: Selection {
     if market.allows(selection) and is_among(selection, market.offers) {
-      selection.can_win(goods, bids)
+      selection.can_win(goods, bids, teams)
     }
   } by {
-    allows_only_winners(market, goods, bids, sets, selection)
+    allows_only_winners(market, goods, bids, teams, caps, sets, selection)
   }
 }
 
@@ -89,10 +129,12 @@ proof fn allows_winners(
   market: Market,
   goods: [Good],
   bids: [Bid],
+  teams: [Team],
+  caps: Caps,
   sets: Map<Text, AlternativeSet>,
   selection: Selection,
 ) {
-  require market.restates(goods, bids, sets), selection.can_win(goods, bids)
+  require market.restates(goods, bids, teams, caps, sets), selection.can_win(goods, bids, teams)
   claim market.allows(selection) and value_in(market.offers, selection) == selection.value(bids)
 
   offers = market.offers
@@ -104,6 +146,15 @@ proof fn allows_winners(
     }
   }
 
+  caps_stand_for_teams(caps, teams, bids, selection)
+  prove every cap, entry in caps.entry_list() {
+    demand_in(offers, selection, goods.size + cap) <= entry.value and every at, bid in bids {
+      if selection.has(at) { entry.key.taken_by(bid) <= entry.value }
+    }
+  } by {
+    caps_agree(offers, goods, bids, selection, goods.size + cap, entry.key)
+  }
+
   values_agree(offers, bids, selection)
   prove every good in 0..goods.size {
     demand_in(offers, selection, good) <= market.supply[good]
@@ -111,7 +162,7 @@ proof fn allows_winners(
     demands_agree(offers, bids, selection, good, goods[good].name)
   }
 
-  prove every good in goods.size..market.supply.size {
+  prove every good in goods.size + caps.size..market.supply.size {
     demand_in(offers, selection, good) <= 1
   } by {
     sums.lone_term(
@@ -132,34 +183,47 @@ proof fn allows_only_winners(
   market: Market,
   goods: [Good],
   bids: [Bid],
+  teams: [Team],
+  caps: Caps,
   sets: Map<Text, AlternativeSet>,
   selection: Selection,
 ) {
-  require market.restates(goods, bids, sets),
+  require market.restates(goods, bids, teams, caps, sets),
     market.allows(selection),
     is_among(selection, market.offers)
-  claim selection.can_win(goods, bids)
+  claim selection.can_win(goods, bids, teams)
 
   offers = market.offers
   prove every number, good in goods { selection.demand(bids, good.name) <= good.quantity } by {
     demands_agree(offers, bids, selection, number, good.name)
   }
 
-  sets_are_limited(market, goods, bids, sets)
+  prove every cap, entry in caps.entry_list() {
+    entry.key.taken_in(selection, bids) <= entry.value
+  } by {
+    caps_agree(offers, goods, bids, selection, goods.size + cap, entry.key)
+  }
+
+  caps_stand_for_teams(caps, teams, bids, selection)
+  sets_are_limited(market, goods, bids, teams, caps, sets)
 }
 
 proof fn sets_are_limited(
   market: Market,
   goods: [Good],
   bids: [Bid],
+  teams: [Team],
+  caps: Caps,
   sets: Map<Text, AlternativeSet>,
 ) {
-  require market.restates(goods, bids, sets)
-  claim market.limits_sets(goods.size)
+  require market.restates(goods, bids, teams, caps, sets)
+  claim market.limits_sets(goods.size + caps.size)
 
   offers = market.offers
   prove every selection: Selection {
-    if every good in goods.size..market.supply.size { demand_in(offers, selection, good) <= 1 } {
+    if every good in goods.size + caps.size..market.supply.size {
+      demand_in(offers, selection, good) <= 1
+    } {
       has_one_per_set(offers, selection)
     }
   } by {
@@ -237,6 +301,38 @@ proof fn demands_agree(
     } else {
       0
     },
+  )
+}
+
+proof fn caps_agree(
+  offers: [Offer],
+  goods: [Good],
+  bids: [Bid],
+  selection: Selection,
+  number: Int,
+  scope: Scope,
+) {
+  require have_distinct_positions(offers), auction.are_valid_bids(bids, goods)
+  require every offer in offers {
+    offer.position < bids.size
+      and amount_in(offer.needs, number) == scope.taken_at(bids, offer.position)
+  }
+
+  spec taken = scope.taken_in(selection, bids)
+  claim every at, bid in bids {
+    if selection.has(at) { scope.taken_by(bid) <= taken }
+  }
+
+  claim demand_in(offers, selection, number) <= taken
+  claim if is_among(selection, offers) { demand_in(offers, selection, number) == taken }
+
+  prove every at in 0..bids.size { scope.taken_at(bids, at) >= 0 }
+  sums.sum_by_key(
+    offers,
+    offer => offer.position,
+    bids.size,
+    offer => if selection.has(offer.position) { amount_in(offer.needs, number) } else { 0 },
+    at => if selection.has(at) and has_position(offers, at) { scope.taken_at(bids, at) } else { 0 },
   )
 }
 
