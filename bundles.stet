@@ -9,12 +9,12 @@ import ./core/caps { caps_of }
 import ./core/combining
 import ./core/contest { Contest }
 import ./core/groups
-import ./core/market { Market, has_position, value_in }
+import ./core/market { Market, has_position, has_team, value_in }
 import ./core/outcome { Verdict }
 import ./core/plenty
 import ./core/rounding
 import ./core/search
-import ./core/selection { is_exact_cost, is_upper_bound, value_at }
+import ./core/selection { Selection, is_exact_cost, is_exact_team_cost, is_upper_bound, value_at }
 import ./core/statement
 import ./core/sums
 
@@ -72,6 +72,7 @@ pub fn pick(
 
   claim if succeeds and result.is_best() { is_upper_bound(result.value, goods, bids, teams) }
   claim if succeeds { outcome.has_exact_costs(result.winners, goods, bids, teams) }
+  claim if succeeds { outcome.has_exact_team_costs(result, goods, bids, teams) }
 
   // However few the steps are, someone wins if anyone can. A bid of 0 never does.
   claim if succeeds { result.value > 0 or is_upper_bound(0, goods, bids, teams) }
@@ -82,7 +83,9 @@ pub fn pick(
   // It starts no work once its steps are used up, and doesn't give up before then.
   claim before Contest.advance(_, _) { contest.steps_taken() < step_limit }
   claim if succeeds and contest.steps_taken() < step_limit {
-    result.is_best() and every winner in result.winners { winner.cost_to_others is not none }
+    result.is_best()
+      and (every winner in result.winners { winner.cost_to_others is not none })
+      and every each in result.statements { each.cost_to_others is not none }
   }
 
   auction.validate(goods, bids, teams)
@@ -107,6 +110,7 @@ pub fn pick(
     outcome.winners_can_win(awarded, goods, bids, teams)
     winners_are_the_contests(awarded.winners, verdicts, contests, whole, goods, bids, teams)
     costs_are_exact(awarded.winners, verdicts, contests, whole, goods, bids, teams)
+    team_costs_are_exact(awarded, verdicts, team_costs, contests, whole, goods, bids, teams)
     someone_wins(contests, whole, goods, bids, teams)
     prove if contest.are_finished(contests) {
       bounds.sum() == contests.sum(group => group.main.best_value)

@@ -1,9 +1,11 @@
 // All the searches for one group: the first finds its winners. Then one more for each team that
 // wins, and after those one for each winner, finds what the others would have got without it.
 
-import ./market { Market, Offer, Party }
+import ./market { Market, Offer, Party, has_team, value_in }
 import ./outcome { Verdict }
 import ./search { Search }
+import ./selection { Selection }
+import ./sums
 
 // This many decisions take 64 MB. A search that needs more goes on depth first.
 const default_room = 1 << 23
@@ -188,22 +190,61 @@ fn Contest.report(self, edit all: List<Verdict>) {
 
 // Returns a cost for each of the caller's teams, which is the sum of its costs in the groups.
 pub fn team_costs(contests: [Contest], team_count: Size) -> List<Int?> {
+  claim result.size == team_count and reports_teams(result, contests)
+  claim if are_finished(contests) {
+    every cost in result { cost is not none }
+  }
+
   var all = List<Int?>.filled(team_count, 0)
-  for contest in contests { contest.report_teams(edit all) }
+  for at, contest in contests {
+    invariant all.size == team_count and reports_teams(all, contests[..at])
+
+    contest.report_teams(edit all)
+  }
 
   all
 }
 
 fn Contest.report_teams(self, edit all: List<Int?>) {
-  for team, cost in @team_costs { all[team] = all[team].map(total => total + cost) }
+  claim all.size == old all.size
+  claim every team, cost in all {
+    if (old all)[team] is some(before) and @knows_cost(team) {
+      cost is some(total) and total == before + @team_cost(team)
+    } else {
+      cost is none
+    }
+  }
 
-  for index in @main.best {
+  for team, cost in @team_costs {
+    invariant all.size == old all.size and every each, total in all {
+      if (old all)[each] is some(before) {
+        total is some(after)
+          and after == before + if _rest.has(each) { 0 } else { @team_cost(each) }
+      } else {
+        total is none
+      }
+    }
+
+    all[team] = all[team].map(total => total + cost)
+  }
+
+  spec added = all
+  for at, index in @main.best {
+    invariant all.size == added.size and every team, cost in all {
+      cost == if @has_searched(team, @main.best[..at]) { added[team] } else { none }
+    }
+
     if @market.offers[index].team is some(team) and not @team_costs.has(team) { all[team] = none }
   }
 
   // Until the winners are settled, a team's losing offers might still win.
   if @main.is_finished() { return }
-  for offer in @market.offers {
+  spec searched = all
+  for at, offer in @market.offers {
+    invariant all.size == searched.size and every team, cost in all {
+      cost == if has_team(@market.offers[..at], team) { none } else { searched[team] }
+    }
+
     if offer.team is some(team) { all[team] = none }
   }
 }
@@ -226,6 +267,26 @@ pub spec fn Contest.gives(self, position: Int, verdict: Verdict) -> Bool {
   }
 }
 
+// A team has a cost just if every contest knows its part, and then the cost is their sum.
+pub spec fn reports_teams(all: [Int?], contests: [Contest]) -> Bool {
+  every team, cost in all {
+    (cost is not none) == (every contest in contests { contest.knows_cost(team) })
+      and if cost is some(total) { total == contests.sum(contest => contest.team_cost(team)) }
+  }
+}
+
+pub spec fn Contest.knows_cost(self, team: Size) -> Bool {
+  (@main.is_finished() or not has_team(@market.offers, team)) and @has_searched(team, @main.best)
+}
+
+spec fn Contest.has_searched(self, team: Size, winners: [Size]) -> Bool {
+  every index in winners {
+    if @market.offers.get(index) is some(winner) and winner.team == team { @team_costs.has(team) }
+  }
+}
+
+pub spec fn Contest.team_cost(self, team: Size) -> Int { @team_costs.get(team) else 0 }
+
 pub spec fn winner_at(market: Market, main: Search, at: Int) -> Offer? {
   index = main.best.get(at) else return none
   market.offers.get(index)
@@ -239,3 +300,41 @@ pub spec fn are_finished(contests: [Contest]) -> Bool {
 
 // The steps that all the pieces of work have reported.
 pub spec fn steps_taken() -> Int { Contest.advance.calls.sum(call => call.result else 0) }
+
+// Of this group's offers, the selection has just the best that were found.
+pub spec fn Contest.is_won_by(self, won: Selection) -> Bool {
+  every index, offer in @market.offers { won.has(offer.position) == @main.best.has(index) }
+}
+
+pub proof fn winners_are_best(group: Contest, won: Selection) {
+  require group.is_won_by(won)
+  claim group.market.allows(won) and value_in(group.market.offers, won) == group.main.best_value
+
+  search.best_is_a_selection(group.main, group.market)
+}
+
+pub proof fn known_cost_is_exact(group: Contest, team: Size, won: Selection, own: Selection) {
+  spec offers = group.market.offers
+
+  require group.knows_cost(team), group.is_won_by(won)
+  require every offer in offers {
+    own.has(offer.position) == (won.has(offer.position) and offer.team == team)
+  }
+
+  claim group.market.has_team_cost(group.team_cost(team), team, won, own)
+
+  winners_are_best(group, won)
+  sums.sum_by_key(
+    group.main.best,
+    index => index,
+    offers.size,
+    index => if index < offers.size and offers[index].team == team {
+      group.market.value_at(index)
+    } else {
+      0
+    },
+    index => market.selected_value(offers, index, own),
+  )
+  prove value_in(offers, own) == group.market.team_value(group.main.best, team)
+  if group.main.is_finished() { search.finished_search_is_best(group.main, group.market) }
+}

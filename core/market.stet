@@ -260,6 +260,10 @@ pub spec fn has_position(offers: [Offer], position: Int) -> Bool {
   any offer in offers { offer.position == position }
 }
 
+pub spec fn has_team(offers: [Offer], team: Int) -> Bool {
+  any offer in offers { offer.team == team }
+}
+
 pub spec fn amount_in(needs: [Need], good: Int) -> Int {
   needs.sum(need => if need.good == good { need.amount } else { 0 })
 }
@@ -366,6 +370,21 @@ pub spec fn Market.is_best_value(self, value: Int, absent: Party?) -> Bool {
   @is_upper_bound(value, absent) and any selection: Selection {
     @admits(selection, absent) and value_in(@offers, selection) == value
   }
+}
+
+// The team costs this much here, where `own` is its part of what's `won`. If it has no offers then
+// it costs nothing, and the winners needn't be the best.
+pub spec fn Market.has_team_cost(
+  self,
+  cost: Int,
+  team: Size,
+  won: Selection,
+  own: Selection,
+) -> Bool {
+  if not has_team(@offers, team) { return cost == 0 }
+  value = value_in(@offers, won)
+  @is_upper_bound(value, none)
+    and @is_best_value(value - value_in(@offers, own) + cost, :team(team))
 }
 
 pub spec fn Market.selection_of(self, indexes: [Size]) -> Selection {

@@ -2,7 +2,7 @@
 // bids and takes nothing on trust from the search, so a bug there can't overcommit anything.
 
 import ./auction { Bid, Good, Team, amount_of }
-import ./selection { Selection, amount_at, is_by, is_exact_cost, value_at }
+import ./selection { Selection, amount_at, is_by, is_exact_cost, is_exact_team_cost, value_at }
 import ./statement { Statement }
 import ./sums
 
@@ -152,6 +152,19 @@ pub spec fn has_exact_costs(winners: [Winner], goods: [Good], bids: [Bid], teams
   every winner in winners {
     if winner.cost_to_others is some(cost) {
       is_exact_cost(cost, winner.position, goods, bids, teams)
+    }
+  }
+}
+
+pub spec fn has_exact_team_costs(
+  outcome: Outcome,
+  goods: [Good],
+  bids: [Bid],
+  teams: [Team],
+) -> Bool {
+  every each in outcome.statements {
+    if each.cost_to_others is some(cost) {
+      is_exact_team_cost(cost, each.name, selection_of(outcome.winners), goods, bids, teams)
     }
   }
 }

@@ -98,6 +98,52 @@ pub spec fn is_exact_cost(
   }
 }
 
+pub spec fn Selection.can_win_without_team(
+  self,
+  goods: [Good],
+  bids: [Bid],
+  teams: [Team],
+  team: Text,
+) -> Bool {
+  @can_win(goods, bids, teams)
+    and every at in 0..bids.size { not (@has(at) and is_by(bids, at, team)) }
+}
+
+pub spec fn Selection.is_best_without_team(
+  self,
+  goods: [Good],
+  bids: [Bid],
+  teams: [Team],
+  team: Text,
+) -> Bool {
+  @can_win_without_team(goods, bids, teams, team) and every other: Selection {
+    if other.can_win_without_team(goods, bids, teams, team) { other.value(bids) <= @value(bids) }
+  }
+}
+
+// Some best selection has just the same bids of the team's as `won` does. The cost is the most that
+// everyone else could win without the team, less what they win beside it.
+pub spec fn is_exact_team_cost(
+  cost: Int,
+  team: Text,
+  won: Selection,
+  goods: [Good],
+  bids: [Bid],
+  teams: [Team],
+) -> Bool {
+  any beside: Selection {
+    beside.is_best(goods, bids, teams, none)
+      and (every at in 0..bids.size {
+        if is_by(bids, at, team) { beside.has(at) == won.has(at) }
+      })
+      and any without: Selection {
+        without.is_best_without_team(goods, bids, teams, team)
+          and cost
+            == without.value(bids) - (beside.value(bids) - won.of_team(bids, team).value(bids))
+      }
+  }
+}
+
 // These are the same bid, or are alternatives.
 pub spec fn are_one_set(bids: [Bid], a: Int, b: Int) -> Bool {
   0 <= a < bids.size
