@@ -2,6 +2,7 @@
 
 A Stet package that picks the most valuable all-or-nothing bids on overlapping bundles of limited
 goods. It returns the winners, the unused goods, and what each winner's presence costs the others.
+It can also limit what each team wins, and give each team one cost.
 
 Add it to a project with `stet add PATH/TO/THIS/FOLDER local/bundles`.
 
@@ -13,7 +14,7 @@ fn main() {
   bids = [
     Bid { name: "Feature", value: 700, bundle: [("camera", 2)] },
     Bid { name: "Sports", value: 450, bundle: [("camera", 1), ("drone", 1)] },
-    // Bids with the same `one_of` are one team's alternatives.
+    // Bids with the same `one_of` are alternatives, and at most one of them wins.
     Bid { name: "Nature A", value: 500, bundle: [("camera", 1), ("drone", 1)], one_of: "Nature" },
     Bid { name: "Nature B", value: 400, bundle: [("camera", 1)], one_of: "Nature" },
   ]
@@ -46,20 +47,83 @@ that a Vickrey-Clarke-Groves auction charges. demo/main.stet is a longer example
 | `unused` | How many of each good are left, by name, including zeros. |
 | `value` | The winners' total. |
 | `upper_bound` | A total that no selection can beat. `is_best()` says whether `value` reaches it. |
+| `statements` | One for each team that you listed, in order. See "Teams". |
 
 A winner's cost is found by solving again without it and its alternatives. To keep two different
-teams from both winning, don't make them alternatives, but have both ask for a good of quantity 1.
+bidders from both winning, don't make them alternatives, but have both ask for a good of quantity 1.
 
 Values and quantities are whole numbers. `pick` fails with an `InputError` if one is negative, two
 goods or two bids share a name, a bid asks for a good that isn't listed, or the values add up to
 more than an Int holds.
 
+## Teams
+
+You can list teams, and a bid can name one. A team may have a `limit` on how many of its bids win,
+and `quotas` for the most of a good that its winners hold together.
+
+**Bill a team by its statement, and not by adding up its winners' costs.** A winner's own cost may
+count the team's other bids, so their sum can be far too high or too low.
+
+```stet
+import local/bundles { Bid, Good, Team }
+
+fn main() {
+  goods = [Good { name: "camera", quantity: 1 }, Good { name: "drone", quantity: 1 }]
+  teams = [Team { name: "Film", limit: 2, quotas: [("camera", 1)] }, Team { name: "News" }]
+  bids = [
+    Bid { name: "Interview", value: 500, bundle: [("camera", 1)], team: "Film" },
+    Bid { name: "Flyover", value: 500, bundle: [("drone", 1)], team: "Film" },
+    Bid { name: "Storm", value: 700, bundle: [("camera", 1), ("drone", 1)], team: "News" },
+  ]
+
+  outcome = bundles.pick(goods, bids, step_limit: 1_000_000_000, teams)
+  for statement in outcome.statements {
+    bill = statement.cost_to_others.map(amount => "{amount}") else "unknown"
+    Console.print("{statement.name} wins {statement.winners.size} bids, and its bill is {bill}")
+  }
+}
+```
+```text
+Film wins 2 bids, and its bill is 700
+News wins 0 bids, and its bill is 0
+```
+
+Without Film, News would get 700 and not 0, so that's Film's bill. Each of Film's two winners has a
+cost of only 200, since without that one bid, Film's other would lose too.
+
+| In a `Statement` | What it is |
+|-|-|
+| `name` | The team's name. |
+| `winners` | Its winning bids, in the order that you listed them. |
+| `value` | Their total. |
+| `holdings` | How much they hold of each good, in the goods' order, without zeros. |
+| `cost_to_others` | The most that everyone else could win if the team made no bids, less what they win beside it. |
+
+A team's cost is `none` unless its searches finished in every group where it has a bid, even a losing
+one. Within a group, the teams' costs get the steps before the single winners' do.
+
+The winners, the upper bound and all the costs are judged among the selections that keep every limit
+and quota. A bid that breaks a quota by itself just loses, a winning empty bundle counts as a win,
+and 0 is allowed. A quota reserves nothing.
+
+`pick` also fails if two teams share a name, a bid names a team that isn't listed, a limit or quota
+is negative, a quota names a good that isn't listed, a team has two quotas for one good, or
+alternatives don't all name the same team, or all none.
+
+**A tight limit or quota can make an easy auction hard.** Being in one team doesn't join unrelated
+groups, and nor does a limit or quota that the team couldn't exceed by winning all that its
+alternatives allow. A tighter one may join every group where it applies. Three teams at 2,000
+separate sites took 14 ms. When one of them could win only 1,999 bids, a billion steps found the
+best winners, but didn't show that they were, and gave no costs.
+
 ## Time and memory
 
-A good is scarce if there isn't enough for every team's largest request at once.
+A good is scarce if there isn't enough for all the bids at once, counting only the largest request
+in each set of alternatives. A limit or a quota acts like a good that only its team needs.
 Bids that don't compete for a scarce good, even through others, are split into groups. Each group is
-searched by branch and bound, with bounds from prices on the goods, and then once more for each of
-its winners. That can take exponential time, and without a `step_limit` it runs until it's done.
+searched by branch and bound, with bounds from prices on the goods, and then once more for each team
+that wins there and for each winner. That can take exponential time, and without a `step_limit` it
+runs until it's done.
 
 The limit is for all the searches together, and the same limit always gives the same answer. If it's
 reached, you get the best selection that was found, and each cost that wasn't finished is `none`.
@@ -70,9 +134,9 @@ A billion steps took 2 to 5 seconds on most of the auctions in bench/main.stet, 
 | 1,000,000 bids in 200,000 unrelated groups | Everything in 4 s, and under 800 MB |
 | 5,000 bids for runs of 1,000 time slots | Everything in 1 s |
 | 2,000 bids for shares of one pool | Everything in 2 s |
-| 30 teams with 3 alternatives each, 20 goods | Everything in 0.3 s |
-| 100 such teams, 30 goods | The best winners and 5 of 35 costs in 2 billion steps |
-| 100 such teams, 50 goods | Winners within 2.2% of the bound, and no costs, in 2 billion steps |
+| 30 bidders with 3 alternatives each, 20 goods | Everything in 0.3 s |
+| 100 such bidders, 30 goods | The best winners and 5 of 35 costs in 2 billion steps |
+| 100 such bidders, 50 goods | Winners within 2.2% of the bound, and no costs, in 2 billion steps |
 | 1,000,000 bids that are all linked | A bound of 19 times the winners' value, and no costs, in 2 billion steps |
 
 Prices are estimated to about 15 digits. One huge value or amount among small ones is handled, but
@@ -84,17 +148,23 @@ gets less, so 200 of them took 350 MB.
 
 ## What's proved and what's tested
 
-The claims are on `pick`, in bundles.stet. They're about your own goods and bids, and hold for any
-step limit. core/selection.stet defines the words that they use, such as "best" and "exact".
+The claims are on `pick`, in bundles.stet. They're about your own goods, bids and teams, and hold
+for any step limit. core/selection.stet defines the words that they use, such as "best" and "exact".
+A selection here is one that fits the goods, the alternatives, and every limit and quota.
 
 **Proved** of every call that returns or fails:
 - `pick` fails for the bad input that's listed above, and for nothing else.
 - No selection is worth more than `upper_bound`, which is at least `value`. So if `is_best()` is
   true, no selection is worth more than the winners.
-- A cost that's given is exact. Its winner is in a best selection of the whole auction, and the cost
-  is the most that the others could win without it and its alternatives, less what they win beside
-  it. It's only worked out from two searches that have finished.
-- Unless all the steps were used, `is_best()` is true and every cost is given.
+- A winner's cost that's given is exact. The winner is in a best selection of the whole auction, and
+  the cost is the most that the others could win without it and its alternatives, less what they win
+  beside it. It's only worked out from two searches that have finished.
+- A team's cost that's given is exact. Some best selection of the whole auction has just the bids
+  that the team won, and none of its others. The cost is the most that everyone else could win
+  without the team, less what they win beside it there.
+- Each listed team has a statement, in order. It has just the team's winners, in order, their total,
+  and what they hold of each good, with no zeros.
+- Unless all the steps were used, `is_best()` is true and every cost of both kinds is given.
 - If any selection is worth more than 0, there's a winner. A bid of 0 never wins.
 - No counted piece of work starts once the steps are used up.
 
@@ -102,25 +172,29 @@ None of that assumes anything about floating point, which only suggests prices a
 It does rely on the claims of Stet's own libraries. Your project's first `stet prove` repeats part of
 these proofs, which takes about half a minute.
 
-**Checked on every call.** The search's answer is checked against your own goods and bids, and a
+**Checked on every call.** The search's answer is checked against your own input, and a
 wrong one would panic. It's proved that any `Outcome` that's returned keeps these rules:
 - Each winner is one of your bids, listed once, and `value` is their total.
 - For each good, the winners' whole bundles and what's unused add up to its quantity, and what's
   unused isn't negative.
 - No two winners are alternatives.
-- A cost is never negative, and never more than the winner's bid.
+- No team wins more bids than its limit, or holds more than a quota.
+- A cost is never negative, and never more than the winner's bid, or the total of the team's winners.
 
 **Only tested.**
 - That `pick` doesn't panic, at that check or on an index or an overflow, and that a search finishes
   if it's given enough steps. The tests compare it with trying every selection on small auctions,
   with ties and extreme numbers, and with dynamic programming on auctions of up to 300 bids, each at
   many step limits. They also run searches that have little or no memory for branches that are put
-  off, and one auction of a million bids.
+  off, and auctions of a million bids. Auctions with teams are compared with trying every selection,
+  and not with dynamic programming.
 - That it does much with its steps: that unrelated groups are searched separately and share the
   steps, that one huge number doesn't stall a search, and that a small auction's `upper_bound` is
   useful when it's stopped. The proofs take each piece of work's word for how many steps it took.
+- That a team, or a limit or quota that it couldn't exceed, joins no groups, that teams' costs get
+  the steps first, and that a team's cost isn't withheld by a group where it has no bids.
 - That the branches that are kept grow only with the logarithm of the number of unfinished groups.
-- Which `InputError` a bad input gets, and the order of `unused`.
-- That the example above builds, proves and runs in a project of its own.
+- Which `InputError` a bad input gets, and the order of `unused` and of `holdings`.
+- That the examples above build, prove and run in a project of their own.
 
 How long a step takes, and how many bytes are used, were only measured.

@@ -11,11 +11,11 @@ fn goods_of(count: Int, quantity: fn() -> Int) -> List<Good> {
   List.filled_by(count, i => Good { name: "g{i}", quantity: quantity() })
 }
 
-// Each team has three alternatives, which each want a few units of a few goods.
-fn equipment(good_count: Int, teams: Int) -> Auction {
+// Each bidder has three alternatives, which each want a few units of a few goods.
+fn equipment(good_count: Int, bidders: Int) -> Auction {
   var rng = random.new(1), bids = List<Bid>()
   goods = goods_of(good_count, () => rng.between(1, 8))
-  for i in 0..3 * teams {
+  for i in 0..3 * bidders {
     bundle = rng.sample(goods, rng.between(1, 4))
       .map(good => (good.name, rng.between(1, min(good.quantity, 3))))
     value = bundle.sum(line => line.1) * rng.between(50, 150)

@@ -1,5 +1,5 @@
 #!/bin/sh
-# Builds the README's example in a project of its own. Such a project proves this package's
+# Builds the README's examples in a project of their own. Such a project proves this package's
 # `proved require` lines again, and can fail on one even though the package's own proof passes.
 set -e
 
@@ -7,16 +7,21 @@ package=$PWD
 folder=$(mktemp -d)
 trap 'rm -rf "$folder"' EXIT
 
-# Prints the README's block of code in the given language.
-block() { sed -n "/^\`\`\`$1\$/,/^\`\`\`\$/p" "$package/README.md" | sed '1d;$d'; }
+# Prints the README's block of code with the given language and number.
+block() {
+  awk -v start="\`\`\`$1" -v number="$2" \
+    '$0 == "```" { inside = 0 } inside; $0 == start { inside = ++seen == number }' "$package/README.md"
+}
 
 stet new "$folder/user" tool empty
 cd "$folder/user"
 stet add "$package" local/bundles
 rm -f src/main.tests
-block stet > src/main.stet
-block text > ../expected
+for number in 1 2; do
+  block stet $number > src/main.stet
+  block text $number > ../expected
 
-stet prove --thorough
-stet run src/main.stet > ../printed
-diff ../expected ../printed
+  stet prove --thorough
+  stet run src/main.stet > ../printed
+  diff ../expected ../printed
+done
