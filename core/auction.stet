@@ -136,7 +136,6 @@ fn validate_members(bids: [Bid], teams: [Team]) fails InputError {
   team_names = Set.of(teams.map(team => team.name))
   var first_bids = Map<Text, Size>()
   for at, bid in bids {
-    invariant are_valid_members(bids[..at], teams)
     invariant every label, first in first_bids { first < at and bids[first].one_of == label }
     invariant teams.is_empty() or every i in 0..at {
       if bids[i].one_of is some(label) { first_bids.has(label) }

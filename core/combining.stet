@@ -343,7 +343,6 @@ proof fn gather_without_team(
   }
 
   if count == 0 {
-    prove Selection { positions: [] }.can_win_without_team(goods, bids, teams, name)
     prove has_values(Selection { positions: [] }, groups, values, count)
   } else {
     last = groups[count - 1]

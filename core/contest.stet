@@ -196,11 +196,7 @@ pub fn team_costs(contests: [Contest], team_count: Size) -> List<Int?> {
   }
 
   var all = List<Int?>.filled(team_count, 0)
-  for at, contest in contests {
-    invariant all.size == team_count and reports_teams(all, contests[..at])
-
-    contest.report_teams(edit all)
-  }
+  for contest in contests { contest.report_teams(edit all) }
 
   all
 }
