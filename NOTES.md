@@ -1,7 +1,13 @@
 # Notes
 
 ## Open questions about the spec
-None.
+The ticket for spare goods clashes with the rules below in two places, and the rules were kept.
+- Should a bid of 0 win whenever its bundle fits, as the ticket says? That could break rules 3 and
+  4. So it's passed over if one of its alternatives has won, or if it would take its team past its
+  limit or a quota.
+- Should a winning bid of 0 cost 0 even when the steps ran out? It may hold what a better selection
+  needs, and then 0 would break rule 6. So where an unfinished search leaves that open, it still
+  wins, but its cost and its team's are withheld.
 
 ## Rules that must always hold
 1. A winner gets its whole bundle, once, and a loser gets nothing.
@@ -16,9 +22,12 @@ None.
    team's winning bids.
 8. Each listed team has a statement, which agrees exactly with the list of winners.
 9. Unless the steps run out, the winners are called the best and every cost of both kinds is given.
+10. Handing out spare goods never changes which bids above 0 win, the total value or the upper
+    bound, at any step limit.
+11. A caller that doesn't ask for spare goods to be handed out needn't mention them, and they cost
+    it no time. Its bids of 0 never win.
 
 ## Other rules that a user would notice
-- A bid whose value is 0 never wins, even if its goods are spare.
 - A bid for more of a good than exists, or than its team's quota, just loses. It isn't an error.
 - An empty bundle is allowed, so a bidder can put a value on doing without.
 - Names and labels are compared exactly, so "Lens" isn't "lens". An empty label is a label like any
@@ -29,9 +38,11 @@ None.
 - The searches behind a winner's cost are those of its own group, and those behind a team's are of
   every group where it has a bid. So a cost can be given while an unrelated group is unfinished and
   `is_best()` is false.
-- A bid that's worth 0, or that couldn't win even alone, is in no group. So it never withholds its
-  team's cost, and doesn't count toward what its team could exceed. A team with no other bids costs
-  0 at any step limit.
+- A bid that's worth 0, or that couldn't win even alone, is in no group. So it doesn't count toward
+  what its team could exceed, and if it loses, it never withholds its team's cost. A team with only
+  such losers costs 0 at any step limit.
+- A group withholds no cost from a winning bid of 0 once its winners reach its upper bound, even if
+  its own costs are unfinished.
 - Unfinished groups share the steps equally. A group's costs are worked out one at a time, once its
   winners are settled: first those of the teams that win there, and then the single winners'.
 - The step limit is tested between pieces of work, so it can be passed by one piece. Reading the
