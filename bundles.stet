@@ -9,12 +9,14 @@ import ./core/caps { caps_of }
 import ./core/combining
 import ./core/contest { Contest }
 import ./core/groups
+import ./core/ledger { Ledger }
 import ./core/market { Market, has_position, has_team, value_in }
 import ./core/outcome { Verdict }
 import ./core/plenty
 import ./core/rounding
 import ./core/search
 import ./core/selection { Selection, is_exact_cost, is_exact_team_cost, is_upper_bound, value_at }
+import ./core/spares
 import ./core/statement
 import ./core/sums
 
@@ -38,11 +40,15 @@ pub const no_limit: StepLimit = Int.max_value()
 // A hard auction can take longer than anyone would wait, so give a `step_limit` for bids that you
 // don't control. If it's reached, the winners are the best that were found, `is_best` says whether
 // they're known to be the best of all, and the costs that weren't finished are none.
+//
+// A bid of 0 loses, unless you ask to `hand_out_spares`. Then the bids of 0 get their turns last,
+// in listed order, and each wins if the unused goods, its alternatives and its team allow it.
 pub fn pick(
   goods: [Good],
   bids: [Bid],
   step_limit: StepLimit = no_limit,
   teams: [Team] = [],
+  hand_out_spares: Bool = false,
 ) -> Outcome fails InputError {
   claim succeeds == auction.is_valid(goods, bids, teams)
   claim if succeeds { outcome.are_distinct_bids(result.winners, bids) }
@@ -74,9 +80,9 @@ pub fn pick(
   claim if succeeds { outcome.has_exact_costs(result.winners, goods, bids, teams) }
   claim if succeeds { outcome.has_exact_team_costs(result, goods, bids, teams) }
 
-  // However few the steps are, someone wins if anyone can. A bid of 0 never does.
+  // However few the steps are, someone wins if anyone can. A bid of 0 needs the option.
   claim if succeeds { result.value > 0 or is_upper_bound(0, goods, bids, teams) }
-  claim if succeeds {
+  claim if succeeds and not hand_out_spares {
     every winner in result.winners { winner.value > 0 }
   }
 
@@ -98,8 +104,12 @@ pub fn pick(
   var contests = parts.map(group => Contest(group))
   contest.run_all(edit contests, step_limit)
 
-  verdicts = contest.verdicts(contests, bids.size)
+  var verdicts = contest.verdicts(contests, bids.size)
   team_costs = contest.team_costs(contests, teams.size)
+  if hand_out_spares {
+    spares.hand_out(edit verdicts, bids, Ledger(goods, bids, caps))
+  }
+
   bounds = contests.map(group => group.upper_bound())
   awarded = outcome.award(goods, bids, verdicts, bounds.sum(), teams, team_costs)
     else panic("the search gave an impossible answer")

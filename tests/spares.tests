@@ -1,0 +1,113 @@
+// Worked examples of handing out spare goods. F bids are Film's, and N bids are News's.
+
+import bundles { Bid, Good, Outcome, Team }
+
+const film = Team { name: "Film" }
+const news = Team { name: "News" }
+
+fn one_each(names: [Str]) -> List<Good> { names.map(name => Good { name, quantity: 1 }) }
+
+fn lights(quantity: Int) -> List<Good> { [Good { name: "light", quantity }] }
+
+fn bid(name: Str, value: Int, goods: [Str], amount: Int = 1, one_of: Text? = none) -> Bid {
+  team: Text? = match name[0] {
+    'F' => "Film"
+    'N' => "News"
+    else => none
+  }
+
+  Bid { name, value, bundle: goods.map(good => (copy good, amount)), one_of, team }
+}
+
+fn pick(goods: [Good], bids: [Bid], teams: [Team] = [], steps: Int = bundles.no_limit) -> Outcome {
+  bundles.pick(goods, bids, steps, teams, hand_out_spares: true)
+}
+
+// Each winner's name and its own cost.
+fn winners(outcome: Outcome) -> List<(Text, Int?)> {
+  outcome.winners.map(winner => (winner.name, winner.cost_to_others))
+}
+
+test "a bid of 0 gets a spare good, but only if the caller asks" {
+  goods = one_each(["camera", "light"])
+  bids = [bid("A", 500, ["camera"]), bid("B", 300, ["camera"]), bid("S", 0, ["light"])]
+  outcome = pick(goods, bids)
+  expect winners(outcome) == [("A", 300), ("S", 0)] and outcome.value == 500
+  expect outcome.unused.values() == [0, 0]
+
+  plain = bundles.pick(goods, bids)
+  expect winners(plain) == [("A", 300)] and plain.unused.values() == [0, 1]
+}
+
+test "a bid of 0 gets nothing if only part of its bundle is spare" {
+  bids = [bid("A", 500, ["camera"]), bid("B", 300, ["camera"]), bid("S", 0, ["camera", "light"])]
+  outcome = pick(one_each(["camera", "light"]), bids)
+  expect winners(outcome) == [("A", 300)] and outcome.unused.values() == [0, 1]
+}
+
+test "bids of 0 take turns in listed order, and keep their places among the winners" {
+  bids = [
+    bid("S1", 0, ["light"], 2),
+    bid("A", 100, ["light"], 2),
+    bid("S2", 0, ["light"], 2),
+    bid("S3", 0, ["light"]),
+  ]
+
+  outcome = pick(lights(5), bids)
+  expect winners(outcome) == [("S1", 0), ("A", 0), ("S3", 0)]
+  expect outcome.value == 100 and outcome.unused["light"] == 0
+}
+
+test "the first bid of 0 wins, even if two later ones could have" {
+  bids = [bid("S1", 0, ["light"], 2), bid("S2", 0, ["light"]), bid("S3", 0, ["light"])]
+  outcome = pick(lights(2), bids)
+  expect winners(outcome) == [("S1", 0)]
+  expect outcome.value == 0 and outcome.upper_bound == 0 and outcome.is_best()
+}
+
+test "a winning bid of 0 is in its team's statement" {
+  bids = [bid("F1", 500, ["camera"]), bid("N1", 300, ["camera"]), bid("N2", 0, ["light"])]
+  outcome = pick(one_each(["camera", "light"]), bids, [film, news])
+  expect winners(outcome) == [("F1", 300), ("N2", 0)]
+
+  statements = outcome.statements
+  expect statements.map(each => each.winners) == [[outcome.winners[0]], [outcome.winners[1]]]
+  expect statements.map(each => (each.value, each.cost_to_others)) == [(500, 300), (0, 0)]
+  expect statements.map(each => each.holdings.into_list()) == [[("camera", 1)], [("light", 1)]]
+}
+
+test "a good that a bid of 0 names twice counts twice, and an empty bundle fits" {
+  outcome = pick(lights(3), [bid("S1", 0, ["light", "light"], 2), bid("S2", 0, [])])
+  expect winners(outcome) == [("S2", 0)] and outcome.unused["light"] == 3
+}
+
+test "a bid of 0 is passed over if one of its alternatives has won" {
+  bids = [
+    bid("A2", 0, ["light"], one_of: "A"),
+    bid("A3", 0, [], one_of: "A"),
+    bid("A1", 500, ["camera"], one_of: "A"),
+    bid("B1", 300, ["camera"], one_of: "B"),
+    bid("B2", 0, ["light"], one_of: "B"),
+    bid("B3", 0, [], one_of: "B"),
+  ]
+
+  expect winners(pick(one_each(["camera", "light"]), bids)) == [("A1", 300), ("B2", 0)]
+}
+
+test "a bid of 0 is passed over if its team is at its limit" {
+  bids = [bid("F1", 0, ["light"]), bid("F2", 0, ["light"]), bid("F3", 0, []), bid("F4", 9, [])]
+  expect winners(pick(lights(2), bids, [Team { ..film, limit: 2 }])) == [("F1", 0), ("F4", 0)]
+}
+
+test "a bid of 0 is passed over if it would break a quota" {
+  bids = [
+    bid("F1", 0, ["light"], 2),
+    bid("F2", 0, ["light"]),
+    bid("F3", 0, ["light"]),
+    bid("F4", 9, ["light"]),
+    bid("N1", 0, ["light"], 3),
+  ]
+
+  outcome = pick(lights(5), bids, [Team { ..film, quotas: [("light", 2)] }, news])
+  expect winners(outcome) == [("F2", 0), ("F4", 0), ("N1", 0)]
+}
