@@ -105,9 +105,11 @@ pub fn pick(
   contest.run_all(edit contests, step_limit)
 
   var verdicts = contest.verdicts(contests, bids.size)
-  team_costs = contest.team_costs(contests, teams.size)
+  var team_costs = contest.team_costs(contests, teams.size)
   if hand_out_spares {
-    spares.hand_out(edit verdicts, bids, Ledger(goods, bids, caps))
+    contenders = contest.contenders(contests, bids.size)
+    supply = Ledger(goods, bids, caps)
+    spares.hand_out(edit verdicts, edit team_costs, contenders, supply, bids, teams)
   }
 
   bounds = contests.map(group => group.upper_bound())

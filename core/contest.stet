@@ -106,6 +106,9 @@ pub fn Contest.upper_bound(self) -> Int {
   @main.upper_bound()
 }
 
+// Whether the winners are known to be the group's best.
+pub fn Contest.is_settled(self) -> Bool { @upper_bound() == @main.best_value }
+
 fn Contest.is_finished(self) -> Bool { @main.is_finished() and @costs.size == @main.best.size }
 
 // Does a little more of an unfinished contest, and returns about how many steps it took.
@@ -186,6 +189,23 @@ fn Contest.report(self, edit all: List<Verdict>) {
   claim every offer in @main.best { all.get(@market.offers[offer].position) is some(:won(_)) }
 
   for at, offer in @main.best { all[@market.offers[offer].position] = :won(@costs.get(at)) }
+}
+
+// Says, for each of the caller's bids, whether a best selection might need it. Those are the
+// winners, and every other offer in a group whose winners might still be beaten.
+pub fn contenders(contests: [Contest], bid_count: Size) -> List<Bool> {
+  var all = List.filled(bid_count, false)
+  for contest in contests { contest.report_contenders(edit all) }
+
+  all
+}
+
+fn Contest.report_contenders(self, edit all: List<Bool>) {
+  if @is_settled() {
+    for offer in @main.best { all[@market.offers[offer].position] = true }
+  } else {
+    for offer in @market.offers { all[offer.position] = true }
+  }
 }
 
 // Returns a cost for each of the caller's teams, which is the sum of its costs in the groups.

@@ -111,3 +111,46 @@ test "a bid of 0 is passed over if it would break a quota" {
   outcome = pick(lights(5), bids, [Team { ..film, quotas: [("light", 2)] }, news])
   expect winners(outcome) == [("F2", 0), ("F4", 0), ("N1", 0)]
 }
+
+test "a bid of 0 for what nobody else wants costs 0, however few the steps are" {
+  bids = [bid("A", 500, ["camera"]), bid("B", 300, ["camera"]), bid("N1", 0, ["light"])]
+  for steps in 0..200 {
+    outcome = pick(one_each(["camera", "light"]), bids, [news], steps)
+    expect winners(outcome)[1] == ("N1", 0) and outcome.statements[0].cost_to_others == 0
+  }
+}
+
+// With no steps, "all" wins, though "left" and "right" are worth more and would need a light.
+fn pick_too_soon(light_count: Int, others: [Bid]) -> Outcome {
+  bids = [
+    bid("all", 10, ["x", "y"]),
+    bid("left", 6, ["x", "light"]),
+    bid("right", 6, ["y"], one_of: "right"),
+  ]
+
+  pick(one_each(["x", "y"]) + lights(light_count), bids + others, [film, news], steps: 0)
+}
+
+test "a bid of 0 that holds what a better selection needs wins, with no cost for it or its team" {
+  outcome = pick_too_soon(1, [bid("N1", 0, ["light"]), bid("N2", 0, []), bid("F1", 0, ["x"], 0)])
+  expect winners(outcome) == [("all", none), ("N1", none), ("N2", 0), ("F1", 0)]
+  expect outcome.statements.map(statement => statement.cost_to_others) == [0, none]
+}
+
+test "a bid of 0 costs 0 if it leaves enough for an unfinished group" {
+  outcome = pick_too_soon(2, [bid("N1", 0, ["light"])])
+  expect winners(outcome) == [("all", none), ("N1", 0)]
+  expect outcome.statements.map(statement => statement.cost_to_others) == [0, 0]
+}
+
+test "a bid of 0 has no cost while its alternative might still win" {
+  outcome = pick_too_soon(1, [bid("S", 0, [], one_of: "right")])
+  expect winners(outcome) == [("all", none), ("S", none)]
+}
+
+test "a bid of 0 has no cost while its team's last win might be needed" {
+  bids = [bid("all", 10, ["x", "y"]), bid("F1", 6, ["x"]), bid("B", 6, ["y"]), bid("F2", 0, [])]
+  limit = each(1, 2)
+  outcome = pick(one_each(["x", "y"]), bids, [Team { ..film, limit }], steps: 0)
+  expect winners(outcome) == [("all", none), ("F2", if limit == 1 { none } else { 0 })]
+}
