@@ -24,7 +24,13 @@ fn expect_feasible(goods: [Good], bids: [Bid], outcome: Outcome, teams: [Team] =
 }
 
 fn expect_agreement(goods: [Good], bids: [Bid], teams: [Team] = []) {
-  outcome = bundles.pick(goods, bids, teams: teams)
+  expect_best(goods, bids, bundles.pick(goods, bids, teams: teams), teams)
+  if bids.any(bid => bid.value == 0) {
+    expect_best(goods, bids, checked_spares(goods, bids, bundles.no_limit, teams), teams)
+  }
+}
+
+fn expect_best(goods: [Good], bids: [Bid], outcome: Outcome, teams: [Team]) {
   expect_feasible(goods, bids, outcome, teams)
   expect outcome.value == model.best_value(goods, bids, teams) and outcome.is_best()
 
@@ -36,6 +42,27 @@ fn expect_agreement(goods: [Good], bids: [Bid], teams: [Team] = []) {
   for at, statement in outcome.statements {
     expect statement.cost_to_others == model.team_cost(goods, bids, won, teams[at], teams)
   }
+}
+
+// Returns the outcome with spare goods handed out, after comparing it with the one without.
+fn checked_spares(goods: [Good], bids: [Bid], step_limit: Int, teams: [Team]) -> Outcome {
+  plain = bundles.pick(goods, bids, step_limit, teams)
+  outcome = bundles.pick(goods, bids, step_limit, teams, hand_out_spares: true)
+  expect_feasible(goods, bids, outcome, teams)
+  expect outcome.winners.filter(winner => winner.value > 0) == plain.winners
+  expect outcome.value == plain.value and outcome.upper_bound == plain.upper_bound
+
+  picked = plain.winners.map(winner => bids[winner.position])
+  expect outcome.winners.map(winner => bids[winner.position])
+    == model.with_spares(goods, bids, picked, teams)
+
+  for at, statement in outcome.statements {
+    is_withheld = statement.winners.any(each => each.value == 0 and each.cost_to_others is none)
+    expect statement.cost_to_others
+      == if is_withheld { none } else { plain.statements[at].cost_to_others }
+  }
+
+  outcome
 }
 
 // With so few goods, labels and values, clashes and ties are common.
@@ -186,6 +213,7 @@ test "numbers of any size agree with the model, wherever the steps run out" (
   stopped = bundles.pick(goods, bids, step_limit)
   expect_feasible(goods, bids, stopped)
   expect stopped.upper_bound >= model.best_value(goods, bids)
+  _ = checked_spares(goods, bids, step_limit, [])
 }
 
 type SmallTeam { limit: Small?, quotas: [Small?; 4] }
@@ -269,4 +297,20 @@ test "caps that a team couldn't exceed change nothing, at any step limit" {
 
 fn largest_request(set: [Bid], good: Good) -> Int {
   set.map(bid => Int(model.amount_wanted([bid], good.name))).max() else 0
+}
+
+test "spare goods go where the model says, and costs stay exact, wherever the steps run out" {
+  seed = each(0..100)
+  var (goods, bids) = crowded_auction(seed, 1000, each(1, Int.max_value() / 9))
+  for at in 0..bids.size by 2 { bids[at].value = 0 }
+
+  teams = if each(false, true) { form_teams(seed, goods, edit bids) } else { List<Team>() }
+  for step_limit in [0, 30, 100, 300, 1000, bundles.no_limit] {
+    outcome = checked_spares(goods, bids, step_limit, teams)
+    spares = outcome.winners.filter(winner => winner.value == 0)
+    free = spares.filter(winner => winner.cost_to_others is not none)
+    expect free.all(winner => winner.cost_to_others == 0)
+    expect model.are_in_a_best(goods, bids, free.map(winner => bids[winner.position]), teams)
+    if outcome.is_best() { expect free == spares }
+  }
 }

@@ -49,6 +49,22 @@ pub fn team_cost(goods: [Good], bids: [Bid], won: [Bid], team: Team, teams: [Tea
     - won.filter(bid => bid.team != team.name).sum(bid => bid.value)
 }
 
+// Whether some best selection has all of the chosen bids.
+pub fn are_in_a_best(goods: [Good], bids: [Bid], chosen: List<Bid>, teams: [Team]) -> Bool {
+  rest = bids.filter(bid => not chosen.has(bid))
+  best_with(goods, teams, chosen, rest) == best_value(goods, bids, teams)
+}
+
+// All the winners, in listed order, once each bid of 0 has had its turn at what's spare.
+pub fn with_spares(goods: [Good], bids: [Bid], picked: [Bid], teams: [Team]) -> List<Bid> {
+  var won = copy picked
+  for bid in bids {
+    if bid.value == 0 and can_all_win(goods, won + [bid], teams) { won.push(bid) }
+  }
+
+  bids.filter(bid => won.has(bid))
+}
+
 fn others(bids: [Bid], winner: Bid) -> List<Bid> {
   bids.filter(
     bid => bid.name != winner.name and (bid.one_of is none or bid.one_of != winner.one_of)
