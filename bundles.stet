@@ -9,9 +9,8 @@ import ./core/caps { caps_of }
 import ./core/combining
 import ./core/contest { Contest }
 import ./core/groups
-import ./core/ledger { Ledger }
 import ./core/market { Market, has_position, has_team, value_in }
-import ./core/outcome { Verdict }
+import ./core/outcome { Verdict, chosen_in }
 import ./core/plenty
 import ./core/rounding
 import ./core/search
@@ -80,8 +79,14 @@ pub fn pick(
   claim if succeeds { outcome.has_exact_costs(result.winners, goods, bids, teams) }
   claim if succeeds { outcome.has_exact_team_costs(result, goods, bids, teams) }
 
-  // However few the steps are, someone wins if anyone can. A bid of 0 needs the option.
+  // However few the steps are, someone wins if anyone can.
   claim if succeeds { result.value > 0 or is_upper_bound(0, goods, bids, teams) }
+
+  // A bid of 0 wins just if the caller asks for that, and there's room for it when its turn comes.
+  claim if succeeds and hand_out_spares {
+    outcome.selection_of(result.winners).shares_spares(goods, bids, teams)
+  }
+
   claim if succeeds and not hand_out_spares {
     every winner in result.winners { winner.value > 0 }
   }
@@ -106,10 +111,18 @@ pub fn pick(
 
   var verdicts = contest.verdicts(contests, bids.size)
   var team_costs = contest.team_costs(contests, teams.size)
+  spec searched = verdicts
+  proof {
+    combining.likes_are_parts(parts, market, markets_of(contests), whole)
+    winners_are_the_contests(verdicts, contests, whole, goods, bids, teams)
+    costs_are_exact(verdicts, contests, whole, goods, bids, teams)
+    team_costs_are_exact(verdicts, team_costs, contests, whole, goods, bids, teams)
+  }
+
   if hand_out_spares {
     contenders = contest.contenders(contests, bids.size)
-    supply = Ledger(goods, bids, caps)
-    spares.hand_out(edit verdicts, edit team_costs, contenders, supply, bids, teams)
+    proof contenders_are_the_contests(contenders, verdicts, contests, whole, goods, bids, teams)
+    spares.hand_out(edit verdicts, edit team_costs, contenders, goods, bids, teams, caps)
   }
 
   bounds = contests.map(group => group.upper_bound())
@@ -117,12 +130,9 @@ pub fn pick(
     else panic("the search gave an impossible answer")
 
   proof {
-    combining.likes_are_parts(parts, market, markets_of(contests), whole)
     combining.bounds_add_up(markets_of(contests), whole, goods, bids, teams, bounds)
     outcome.winners_can_win(awarded, goods, bids, teams)
-    winners_are_the_contests(awarded.winners, verdicts, contests, whole, goods, bids, teams)
-    costs_are_exact(awarded.winners, verdicts, contests, whole, goods, bids, teams)
-    team_costs_are_exact(awarded, verdicts, team_costs, contests, whole, goods, bids, teams)
+    outcome_has_the_verdicts(awarded, verdicts, searched, team_costs, goods, bids, teams)
     someone_wins(contests, whole, goods, bids, teams)
     prove if contest.are_finished(contests) {
       bounds.sum() == contests.sum(group => group.main.best_value)

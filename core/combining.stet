@@ -3,7 +3,10 @@
 import ./auction { Bid, Good, Team }
 import ./groups { are_parts_of }
 import ./market { Market, Offer, demand_in, has_position, has_team, value_in }
-import ./selection { Selection, is_by, is_exact_cost, is_exact_team_cost, is_upper_bound, value_at }
+import ./selection {
+  Selection, are_enough, is_by, is_exact_cost, is_exact_team_cost, is_flagged, is_upper_bound,
+  value_at,
+}
 
 // The groups are the parts of a market that stands for the auction.
 pub spec fn divide_auction(
@@ -292,6 +295,120 @@ proof fn best_beside_team(
   prove best.value(bids) <= beside.value(bids)
 }
 
+// A best selection stays best if it's given the winners of the groups that are `settled`.
+pub proof fn contenders_are_enough(
+  groups: [Market],
+  whole: Market,
+  goods: [Good],
+  bids: [Bid],
+  teams: [Team],
+  settled: [Bool],
+  contenders: [Bool],
+  won: Selection,
+) {
+  require divide_auction(groups, whole, goods, bids, teams), won.can_win(goods, bids, teams)
+  require market.is_among(won, whole.offers)
+  require settled.size == groups.size, contenders.size == bids.size
+  require every at in 0..bids.size {
+    if won.has(at) { contenders[at] }
+  }
+
+  require every i, group in groups {
+    if settled[i] {
+      group.is_upper_bound(value_in(group.offers, won), none)
+    } else {
+      every offer in group.offers { is_flagged(contenders, offer.position) }
+    }
+  }
+
+  claim are_enough(contenders, won, goods, bids, teams)
+
+  prove every best: Selection {
+    if best.is_best(goods, bids, teams, none) {
+      any narrow: Selection {
+        narrow.is_best(goods, bids, teams, none) and narrow.narrows(best, contenders, won)
+      }
+    }
+  } by {
+    narrow = narrowed(groups, whole, settled, won, best)
+    prove every i, group in groups {
+      group.allows(narrow) and value_in(group.offers, best) <= value_in(group.offers, narrow)
+    } by {
+      narrowed_in_group(groups, whole, settled, won, best, i)
+      only_own_offers_count(group, narrow, if settled[i] { won } else { best })
+    }
+
+    prove narrow.can_win(goods, bids, teams)
+    sum_le(groups, group => value_in(group.offers, best), group => value_in(group.offers, narrow))
+    prove best.value(bids) <= narrow.value(bids)
+    prove narrow.is_best(goods, bids, teams, none)
+    prove every at in 0..bids.size {
+      if is_unsettled(groups, settled, at) { contenders[at] }
+    }
+
+    prove narrow.narrows(best, contenders, won)
+  }
+}
+
+// The offers that are `won` in the settled groups, and the `best` elsewhere.
+spec fn narrowed(
+  groups: [Market],
+  whole: Market,
+  settled: [Bool],
+  won: Selection,
+  best: Selection,
+) -> Selection {
+  claim every position: Int {
+    result.has(position)
+      == (has_position(whole.offers, position)
+        and if is_unsettled(groups, settled, position) {
+          best.has(position)
+        } else {
+          won.has(position)
+        })
+  }
+
+  claim market.is_among(result, whole.offers)
+
+  positions = whole.offers.map(offer => Int(offer.position))
+  Selection {
+    positions: positions.filter(position => if is_unsettled(groups, settled, position) {
+      best.has(position)
+    } else {
+      won.has(position)
+    }),
+  }
+}
+
+proof fn narrowed_in_group(
+  groups: [Market],
+  whole: Market,
+  settled: [Bool],
+  won: Selection,
+  best: Selection,
+  at: Int,
+) {
+  require are_parts_of(groups, whole), 0 <= at < groups.size
+
+  spec source = if is_flagged(settled, at) { won } else { best }
+  claim every offer in groups[at].offers {
+    narrowed(groups, whole, settled, won, best).has(offer.position) == source.has(offer.position)
+  }
+
+  prove every offer in groups[at].offers {
+    has_position(whole.offers, offer.position)
+      and is_unsettled(groups, settled, offer.position) != is_flagged(settled, at)
+  } by {
+    prove every i, group in groups { has_position(group.offers, offer.position) == (i == at) }
+  }
+}
+
+spec fn is_unsettled(groups: [Market], settled: [Bool], position: Int) -> Bool {
+  any i, group in groups {
+    not is_flagged(settled, i) and has_position(group.offers, position)
+  }
+}
+
 // The most that can be won without a team is the sum of the most in each group.
 proof fn best_without_team(
   groups: [Market],
@@ -451,7 +568,7 @@ pub proof fn only_own_offers_count(group: Market, a: Selection, b: Selection) {
 
 // A selection that isn't the best can be improved, and that can't go on past the sum of all the
 // bids.
-proof fn best_exists(goods: [Good], bids: [Bid], teams: [Team], start: Selection) {
+pub proof fn best_exists(goods: [Good], bids: [Bid], teams: [Team], start: Selection) {
   require auction.are_valid_bids(bids, goods), start.can_win(goods, bids, teams)
   decreases max(sum_of_all(bids) - start.value(bids), 0)
   claim any best: Selection { best.is_best(goods, bids, teams, none) }

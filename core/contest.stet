@@ -1,7 +1,7 @@
 // All the searches for one group: the first finds its winners. Then one more for each team that
 // wins, and after those one for each winner, finds what the others would have got without it.
 
-import ./market { Market, Offer, Party, has_team, value_in }
+import ./market { Market, Offer, Party, has_position, has_team, value_in }
 import ./outcome { Verdict }
 import ./search { Search }
 import ./selection { Selection }
@@ -107,7 +107,12 @@ pub fn Contest.upper_bound(self) -> Int {
 }
 
 // Whether the winners are known to be the group's best.
-pub fn Contest.is_settled(self) -> Bool { @upper_bound() == @main.best_value }
+pub fn Contest.is_settled(self) -> Bool {
+  claim if result { @market.is_upper_bound(@main.best_value, none) }
+  claim if @main.is_finished() { result }
+
+  @upper_bound() == @main.best_value
+}
 
 fn Contest.is_finished(self) -> Bool { @main.is_finished() and @costs.size == @main.best.size }
 
@@ -194,6 +199,8 @@ fn Contest.report(self, edit all: List<Verdict>) {
 // Says, for each of the caller's bids, whether a best selection might need it. Those are the
 // winners, and every other offer in a group whose winners might still be beaten.
 pub fn contenders(contests: [Contest], bid_count: Size) -> List<Bool> {
+  claim result.size == bid_count and reports_contenders(result, contests)
+
   var all = List.filled(bid_count, false)
   for contest in contests { contest.report_contenders(edit all) }
 
@@ -201,6 +208,9 @@ pub fn contenders(contests: [Contest], bid_count: Size) -> List<Bool> {
 }
 
 fn Contest.report_contenders(self, edit all: List<Bool>) {
+  claim all.size == old all.size
+  claim every position, flag in all { flag == ((old all)[position] or @has_contender(position)) }
+
   if @is_settled() {
     for offer in @main.best { all[@market.offers[offer].position] = true }
   } else {
@@ -281,6 +291,17 @@ pub spec fn Contest.gives(self, position: Int, verdict: Verdict) -> Bool {
   any at, offer in @main.best {
     @market.offers[offer].position == position and verdict is :won(cost) and cost == @costs.get(at)
   }
+}
+
+pub spec fn reports_contenders(all: [Bool], contests: [Contest]) -> Bool {
+  every position, flag in all {
+    flag == any contest in contests { contest.has_contender(position) }
+  }
+}
+
+pub spec fn Contest.has_contender(self, position: Int) -> Bool {
+  if not @is_settled() { return has_position(@market.offers, position) }
+  any offer in @main.best { @market.offers[offer].position == position }
 }
 
 // A team has a cost just if every contest knows its part, and then the cost is their sum.

@@ -181,6 +181,34 @@ pub spec fn follows_verdicts(winners: [Winner], verdicts: [Verdict]) -> Bool {
     }
 }
 
+pub spec fn chosen_in(verdicts: [Verdict]) -> Selection {
+  claim every at: Int {
+    result.has(at) == (0 <= at < verdicts.size and verdicts[at] is :won(_))
+  }
+
+  selection.flagged(verdicts.map(verdict => verdict is :won(_)))
+}
+
+pub spec fn are_exact(verdicts: [Verdict], goods: [Good], bids: [Bid], teams: [Team]) -> Bool {
+  verdicts.size == bids.size and every position: Size {
+    if verdicts.get(position) is some(:won(some(cost))) {
+      is_exact_cost(cost, position, goods, bids, teams)
+    }
+  }
+}
+
+pub spec fn are_exact_for_teams(
+  costs: [Int?],
+  won: Selection,
+  goods: [Good],
+  bids: [Bid],
+  teams: [Team],
+) -> Bool {
+  costs.size == teams.size and every number, team in teams {
+    if costs[number] is some(cost) { is_exact_team_cost(cost, team.name, won, goods, bids, teams) }
+  }
+}
+
 spec fn label_of(winner: Winner, bids: [Bid]) -> Text? {
   if winner.position < bids.size { bids[winner.position].one_of } else { none }
 }

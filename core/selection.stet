@@ -29,6 +29,25 @@ pub spec fn Selection.of_team(self, bids: [Bid], team: Text) -> Selection {
   Selection { positions: @positions.filter(at => is_by(bids, at, team)) }
 }
 
+// The bid at `at`, and the selected bids that come ahead of a bid of 0 there: all those above 0,
+// and those that are listed before it.
+pub spec fn Selection.at_turn_of(self, at: Int, bids: [Bid]) -> Selection {
+  claim every each: Int {
+    result.has(each) == (each == at or (@has(each) and (each < at or value_at(bids, each) > 0)))
+  }
+
+  Selection { positions: @positions.filter(each => each < at or value_at(bids, each) > 0) + [at] }
+}
+
+// A bid of 0 is selected just if it can win beside those that come ahead of it.
+pub spec fn Selection.shares_spares(self, goods: [Good], bids: [Bid], teams: [Team]) -> Bool {
+  every at, bid in bids {
+    if bid.value == 0 {
+      @has(at) == @at_turn_of(at, bids).can_win(goods, bids, teams)
+    }
+  }
+}
+
 // The team has no more bids than its limit, and they ask for no more than any of its quotas.
 pub spec fn Selection.is_within(self, bids: [Bid], team: Team) -> Bool {
   own = @of_team(bids, team.name)
@@ -143,6 +162,38 @@ pub spec fn is_exact_team_cost(
       }
   }
 }
+
+// Any best selection can become one with only `contenders`, by agreeing with `won` on more bids.
+pub spec fn are_enough(
+  contenders: [Bool],
+  won: Selection,
+  goods: [Good],
+  bids: [Bid],
+  teams: [Team],
+) -> Bool {
+  every best: Selection {
+    if best.is_best(goods, bids, teams, none) {
+      any narrow: Selection {
+        narrow.is_best(goods, bids, teams, none) and narrow.narrows(best, contenders, won)
+      }
+    }
+  }
+}
+
+pub spec fn Selection.narrows(self, best: Selection, contenders: [Bool], won: Selection) -> Bool {
+  every at, is_contender in contenders {
+    (is_contender or not @has(at)) and (@has(at) == best.has(at) or @has(at) == won.has(at))
+  }
+}
+
+// The bids whose flags are set.
+pub spec fn flagged(flags: [Bool]) -> Selection {
+  claim every at: Int { result.has(at) == is_flagged(flags, at) }
+
+  Selection { positions: range_list(0, flags.size).filter(at => is_flagged(flags, at)) }
+}
+
+pub spec fn is_flagged(flags: [Bool], at: Int) -> Bool { 0 <= at < flags.size and flags[at] }
 
 // These are the same bid, or are alternatives.
 pub spec fn are_one_set(bids: [Bid], a: Int, b: Int) -> Bool {

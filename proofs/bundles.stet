@@ -5,7 +5,6 @@ part of bundles
 spec fn markets_of(contests: [Contest]) -> [Market] { contests.map(group => group.market) }
 
 proof fn costs_are_exact(
-  winners: [Winner],
   verdicts: [Verdict],
   contests: [Contest],
   whole: Market,
@@ -17,9 +16,9 @@ proof fn costs_are_exact(
 
   require auction.is_valid(goods, bids, teams)
   require combining.divide_auction(markets, whole, goods, bids, teams)
-  require contest.reports(verdicts, contests), outcome.follows_verdicts(winners, verdicts)
+  require contest.reports(verdicts, contests), verdicts.size == bids.size
 
-  claim outcome.has_exact_costs(winners, goods, bids, teams)
+  claim outcome.are_exact(verdicts, goods, bids, teams)
 
   prove every i, group in contests {
     every at, cost in group.costs {
@@ -42,7 +41,6 @@ proof fn costs_are_exact(
 }
 
 proof fn winners_are_the_contests(
-  winners: [Winner],
   verdicts: [Verdict],
   contests: [Contest],
   whole: Market,
@@ -51,40 +49,48 @@ proof fn winners_are_the_contests(
   teams: [Team],
 ) {
   spec markets = markets_of(contests)
-  spec won = outcome.selection_of(winners)
+  spec won = chosen_in(verdicts)
 
-  require combining.divide_auction(markets, whole, goods, bids, teams),
-    won.can_win(goods, bids, teams)
-  require contest.reports(verdicts, contests), outcome.follows_verdicts(winners, verdicts)
+  require combining.divide_auction(markets, whole, goods, bids, teams)
+  require contest.reports(verdicts, contests)
 
+  claim won.can_win(goods, bids, teams)
   claim won.value(bids) == contests.sum(group => group.main.best_value)
-  claim every winner in winners { value_at(bids, winner.position) > 0 }
+  claim every at, verdict in verdicts { verdict is :lost or value_at(bids, at) > 0 }
   claim if contest.are_finished(contests) {
-    every winner in winners { winner.cost_to_others is not none }
+    every verdict in verdicts { verdict is not :won(none) }
   }
 
-  contests_agree(winners, verdicts, contests, whole)
+  contests_agree(verdicts, contests, whole)
   prove every i, group in contests {
-    value_in(markets[i].offers, won) == group.main.best_value
+    markets[i].allows(won) and value_in(markets[i].offers, won) == group.main.best_value
   } by {
     contest.winners_are_best(group, won)
   }
+
+  prove won.can_win(goods, bids, teams)
 }
 
 // In each group, the winners are its best selection.
-proof fn contests_agree(
-  winners: [Winner],
-  verdicts: [Verdict],
-  contests: [Contest],
-  whole: Market,
-) {
+proof fn contests_agree(verdicts: [Verdict], contests: [Contest], whole: Market) {
   spec markets = markets_of(contests)
-  spec won = outcome.selection_of(winners)
+  spec won = chosen_in(verdicts)
 
   require groups.are_parts_of(markets, whole)
-  require contest.reports(verdicts, contests), outcome.follows_verdicts(winners, verdicts)
+  require contest.reports(verdicts, contests)
 
   claim every group in contests { group.is_won_by(won) }
+  claim market.is_among(won, whole.offers)
+
+  prove every at: Int {
+    if won.has(at) { has_position(whole.offers, at) }
+  } by {
+    prove every i, group in contests {
+      if group.gives(at, verdicts[at]) {
+        has_position(markets[i].offers, at) and has_position(whole.offers, at)
+      }
+    }
+  }
 
   prove every i, group in contests { group.is_won_by(won) } by {
     prove every j, other in contests {
@@ -96,7 +102,6 @@ proof fn contests_agree(
 }
 
 proof fn team_costs_are_exact(
-  awarded: Outcome,
   verdicts: [Verdict],
   team_costs: [Int?],
   contests: [Contest],
@@ -106,21 +111,16 @@ proof fn team_costs_are_exact(
   teams: [Team],
 ) {
   spec markets = markets_of(contests)
-  spec won = outcome.selection_of(awarded.winners)
+  spec won = chosen_in(verdicts)
 
   require auction.is_valid(goods, bids, teams), won.can_win(goods, bids, teams)
   require combining.divide_auction(markets, whole, goods, bids, teams)
-  require contest.reports(verdicts, contests), outcome.follows_verdicts(awarded.winners, verdicts)
+  require contest.reports(verdicts, contests)
   require team_costs.size == teams.size, contest.reports_teams(team_costs, contests)
-  require awarded.statements.size == teams.size,
-    every team, each in awarded.statements {
-      each.name == teams[team].name and each.cost_to_others == team_costs[team]
-    }
 
-  claim outcome.has_exact_team_costs(awarded, goods, bids, teams)
+  claim outcome.are_exact_for_teams(team_costs, won, goods, bids, teams)
 
-  contests_agree(awarded.winners, verdicts, contests, whole)
-  prove market.is_among(won, whole.offers)
+  contests_agree(verdicts, contests, whole)
   prove every team, cost in team_costs {
     if cost is some(total) {
       is_exact_team_cost(total, teams[team].name, won, goods, bids, teams)
@@ -135,6 +135,90 @@ proof fn team_costs_are_exact(
 
     combining.team_costs_add_up(markets, whole, goods, bids, teams, team, won, costs)
   }
+}
+
+proof fn contenders_are_the_contests(
+  contenders: [Bool],
+  verdicts: [Verdict],
+  contests: [Contest],
+  whole: Market,
+  goods: [Good],
+  bids: [Bid],
+  teams: [Team],
+) {
+  spec markets = markets_of(contests)
+  spec won = chosen_in(verdicts)
+
+  require combining.divide_auction(markets, whole, goods, bids, teams),
+    won.can_win(goods, bids, teams)
+  require verdicts.size == bids.size, contest.reports(verdicts, contests)
+  require contenders.size == bids.size, contest.reports_contenders(contenders, contests)
+
+  claim selection.are_enough(contenders, won, goods, bids, teams)
+  claim every at, bid in bids {
+    if contenders[at] { bid.value > 0 }
+  }
+
+  claim if contest.are_finished(contests) {
+    every at, verdict in verdicts { contenders[at] == (verdict is :won(_)) }
+  }
+
+  contests_agree(verdicts, contests, whole)
+  prove every i, group in contests {
+    market.are_from(markets[i].offers, bids, teams)
+      and value_in(markets[i].offers, won) == group.main.best_value
+  } by {
+    contest.winners_are_best(group, won)
+  }
+
+  settled = contests.map(group => group.is_settled())
+  combining.contenders_are_enough(markets, whole, goods, bids, teams, settled, contenders, won)
+}
+
+// The `verdicts` are those that were `searched`, but for any bids of 0 that got spare goods.
+proof fn outcome_has_the_verdicts(
+  awarded: Outcome,
+  verdicts: [Verdict],
+  searched: [Verdict],
+  team_costs: [Int?],
+  goods: [Good],
+  bids: [Bid],
+  teams: [Team],
+) {
+  spec won = outcome.selection_of(awarded.winners)
+  spec chosen = chosen_in(verdicts)
+
+  require outcome.follows_verdicts(awarded.winners, verdicts),
+    outcome.are_exact(verdicts, goods, bids, teams)
+  require outcome.are_exact_for_teams(team_costs, chosen, goods, bids, teams)
+  require searched.size == bids.size,
+    every at, bid in bids { bid.value == 0 or verdicts[at] == searched[at] }
+  require awarded.statements.size == teams.size,
+    every team, each in awarded.statements {
+      each.name == teams[team].name and each.cost_to_others == team_costs[team]
+    }
+
+  claim won.value(bids) == chosen_in(searched).value(bids)
+  claim outcome.has_exact_costs(awarded.winners, goods, bids, teams)
+  claim outcome.has_exact_team_costs(awarded, goods, bids, teams)
+  claim if chosen.shares_spares(goods, bids, teams) { won.shares_spares(goods, bids, teams) }
+
+  prove every at: Int { won.has(at) == chosen.has(at) }
+  prove every team: Text {
+    won.of_team(bids, team).value(bids) == chosen.of_team(bids, team).value(bids)
+  }
+
+  prove every at in 0..bids.size {
+    won.at_turn_of(at, bids).can_win(goods, bids, teams)
+      == chosen.at_turn_of(at, bids).can_win(goods, bids, teams)
+  } by {
+    only_members_count(won.at_turn_of(at, bids), chosen.at_turn_of(at, bids), goods, bids, teams)
+  }
+}
+
+proof fn only_members_count(a: Selection, b: Selection, goods: [Good], bids: [Bid], teams: [Team]) {
+  require every at in 0..bids.size { a.has(at) == b.has(at) }
+  claim a.can_win(goods, bids, teams) == b.can_win(goods, bids, teams)
 }
 
 proof fn someone_wins(
