@@ -2,7 +2,7 @@
 
 A Stet package that picks the most valuable all-or-nothing bids on overlapping bundles of limited
 goods. It returns the winners, the unused goods, and what each winner's presence costs the others.
-It can also limit what each team wins, and give each team one cost.
+It can also limit what each team wins, give each team one cost, and let bids of 0 have what's spare.
 
 Add it to a project with `stet add PATH/TO/THIS/FOLDER local/bundles`.
 
@@ -116,6 +116,49 @@ alternatives allow. A tighter one may join every group where it applies. Three t
 separate sites took 14 ms. When one of them could win only 1,999 bids, a billion steps found the
 best winners, but didn't show that they were, and gave no costs.
 
+## Spare goods
+
+A bid of 0 loses, unless you pass `hand_out_spares: true`. Then it means "only if nobody else needs
+it". The other winners are picked as usual, and then each bid of 0 wins if its whole bundle fits in
+what's still unused. **Listing order decides among bids of 0.** One that doesn't fit is passed over,
+and later ones still get their turn.
+
+```stet
+import local/bundles { Bid, Good }
+
+fn main() {
+  goods = [Good { name: "light", quantity: 5 }]
+  bids = [
+    Bid { name: "Practice", value: 0, bundle: [("light", 2)] },
+    Bid { name: "Feature", value: 100, bundle: [("light", 2)] },
+    Bid { name: "Rehearsal", value: 0, bundle: [("light", 2)] },
+    Bid { name: "Screen test", value: 0, bundle: [("light", 1)] },
+  ]
+
+  outcome = bundles.pick(goods, bids, step_limit: 1_000_000_000, hand_out_spares: true)
+  for winner in outcome.winners { Console.print("{winner.name} wins") }
+
+  Console.print("Lights left: {outcome.unused["light"]}")
+}
+```
+```text
+Practice wins
+Feature wins
+Screen test wins
+Lights left: 0
+```
+
+Such a winner is like any other. It has its listed place in `winners` and in its team's statement,
+and its goods count in the team's holdings. So a bid of 0 is also passed over, even with an empty
+bundle, if one of its alternatives has won, or if it would take its team past its limit or a quota.
+
+The option never changes which bids above 0 win, their costs, `value` or `upper_bound`. A winning
+bid of 0 costs 0, and adds nothing to its team's cost.
+
+This uses no steps, and also happens if the step limit was reached. But then a bid of 0 may hold
+what a better selection needs. So its cost and its team's are `none`, unless there would be room for
+it even if every bid won in the groups whose winners might still be beaten.
+
 ## Time and memory
 
 A good is scarce if there isn't enough for all the bids at once, counting only the largest request
@@ -158,14 +201,18 @@ A selection here is one that fits the goods, the alternatives, and every limit a
   true, no selection is worth more than the winners.
 - A winner's cost that's given is exact. The winner is in a best selection of the whole auction, and
   the cost is the most that the others could win without it and its alternatives, less what they win
-  beside it. It's only worked out from two searches that have finished.
+  beside it. For a bid above 0, it's only worked out from two searches that have finished.
 - A team's cost that's given is exact. Some best selection of the whole auction has just the bids
   that the team won, and none of its others. The cost is the most that everyone else could win
   without the team, less what they win beside it there.
 - Each listed team has a statement, in order. It has just the team's winners, in order, their total,
   and what they hold of each good, with no zeros.
 - Unless all the steps were used, `is_best()` is true and every cost of both kinds is given.
-- If any selection is worth more than 0, there's a winner. A bid of 0 never wins.
+- If any selection is worth more than 0, there's a winner.
+- Without `hand_out_spares`, a bid of 0 never wins. With it, one wins just if it makes a selection
+  together with the winners above 0 and the winning bids of 0 that are listed before it.
+- Handing out spare goods leaves what the search decided for each bid above 0, and its cost. It
+  changes no team's cost, except to withhold it.
 - No counted piece of work starts once the steps are used up.
 
 None of that assumes anything about floating point, which only suggests prices and where to split.
@@ -192,7 +239,10 @@ wrong one would panic. It's proved that any `Outcome` that's returned keeps thes
   steps, that one huge number doesn't stall a search, and that a small auction's `upper_bound` is
   useful when it's stopped. The proofs take each piece of work's word for how many steps it took.
 - That a team, or a limit or quota that it couldn't exceed, joins no groups, that teams' costs get
-  the steps first, and that a team's cost isn't withheld by a group where it has no bids.
+  the steps first, and that a team's cost isn't withheld by a group where it has no bids, except
+  as "Spare goods" says.
+- That two calls, with and without `hand_out_spares`, have the same winners above 0, `value` and
+  `upper_bound`. That when the steps run out, a bid of 0 withholds no more than "Spare goods" says.
 - That the branches that are kept grow only with the logarithm of the number of unfinished groups.
 - Which `InputError` a bad input gets, and the order of `unused` and of `holdings`.
 - That the examples above build, prove and run in a project of their own.

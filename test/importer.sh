@@ -17,7 +17,7 @@ stet new "$folder/user" tool empty
 cd "$folder/user"
 stet add "$package" local/bundles
 rm -f src/main.tests
-for number in 1 2; do
+for number in 1 2 3; do
   block stet $number > src/main.stet
   block text $number > ../expected
 
