@@ -338,13 +338,7 @@ pub proof fn contenders_are_enough(
       only_own_offers_count(group, narrow, if settled[i] { won } else { best })
     }
 
-    prove narrow.can_win(goods, bids, teams)
     sum_le(groups, group => value_in(group.offers, best), group => value_in(group.offers, narrow))
-    prove best.value(bids) <= narrow.value(bids)
-    prove narrow.is_best(goods, bids, teams, none)
-    prove every at in 0..bids.size {
-      if is_unsettled(groups, settled, at) { contenders[at] }
-    }
 
     prove narrow.narrows(best, contenders, won)
   }
@@ -393,13 +387,6 @@ proof fn narrowed_in_group(
   spec source = if is_flagged(settled, at) { won } else { best }
   claim every offer in groups[at].offers {
     narrowed(groups, whole, settled, won, best).has(offer.position) == source.has(offer.position)
-  }
-
-  prove every offer in groups[at].offers {
-    has_position(whole.offers, offer.position)
-      and is_unsettled(groups, settled, offer.position) != is_flagged(settled, at)
-  } by {
-    prove every i, group in groups { has_position(group.offers, offer.position) == (i == at) }
   }
 }
 

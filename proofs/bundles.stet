@@ -67,8 +67,6 @@ proof fn winners_are_the_contests(
   } by {
     contest.winners_are_best(group, won)
   }
-
-  prove won.can_win(goods, bids, teams)
 }
 
 // In each group, the winners are its best selection.

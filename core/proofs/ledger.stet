@@ -67,23 +67,6 @@ proof fn set_counts_wins(label: Text, selection: Selection, bids: [Bid]) {
   if wins_once(label, selection, bids) {
     sums.lone_term(all, at => if selection.has(at) { set.taken_at(bids, at) } else { 0 }, 1)
   }
-
-  prove every a, first in bids {
-    every b, second in bids {
-      if selection.has(a)
-          and selection.has(b)
-          and first.one_of == label
-          and second.one_of == label {
-        a == b or set.taken_in(selection, bids) >= 2
-      }
-    }
-  } by {
-    sums.terms_within_sum(all, a, b, at => if selection.has(at) {
-      set.taken_at(bids, at)
-    } else {
-      0
-    })
-  }
 }
 
 // The bids that were fitted can join any selection of the reserved ones that can win.
@@ -111,7 +94,6 @@ pub proof fn fitted_can_join(
 
   claim both.can_win(goods, bids, teams)
 
-  prove supply.allows(base, bids)
   prove every resource, most in supply.left { resource.taken_in(both, bids) <= most } by {
     prove every at: Int { resource.taken_at(bids, at) >= 0 }
     fitted_stay_within(supply, bids, reserved, candidates, fitted, resource, fitted.size)
@@ -120,8 +102,6 @@ pub proof fn fitted_can_join(
     prove resource.taken_in(both, bids)
       <= resource.taken_in(base, bids) + resource.taken_in(flagged(fitted), bids)
   }
-
-  prove supply.allows(both, bids)
 }
 
 proof fn fitted_stay_within(
@@ -228,6 +208,4 @@ pub proof fn next_fits_if_it_can_win(
       at => if ahead.has(at) { resource.taken_at(bids, at) } else { 0 },
     )
   }
-
-  prove supply.fits_next(bids, reserved, earlier) == supply.allows(all, bids)
 }

@@ -171,6 +171,7 @@ proof fn harmless_costs_nothing(
       is_exact_cost(0, at, goods, bids, teams)
     }
   } by {
+    // `without` has none of the alternatives, or the bid could not join it.
     beside = joined(without, harmless)
     prove beside.is_best(goods, bids, teams, none) and beside.has(at)
     prove without.is_best(goods, bids, teams, at)
