@@ -191,9 +191,9 @@ gets less, so 200 of them took 350 MB.
 
 ## What's proved and what's tested
 
-The claims are on `pick`, in bundles.stet. They're about your own goods, bids and teams, and hold
-for any step limit. core/selection.stet defines the words that they use, such as "best" and "exact".
-A selection here is one that fits the goods, the alternatives, and every limit and quota.
+The main claims are on `pick`, in bundles.stet. They're about your own goods, bids and teams, and
+hold for any step limit. core/selection.stet defines the words that they use. A selection is a set
+of bids that could win together, given the goods, the alternatives, and every limit and quota.
 
 **Proved** of every call that returns or fails:
 - `pick` fails for the bad input that's listed above, and for nothing else.
@@ -201,23 +201,33 @@ A selection here is one that fits the goods, the alternatives, and every limit a
   true, no selection is worth more than the winners.
 - A winner's cost that's given is exact. The winner is in a best selection of the whole auction, and
   the cost is the most that the others could win without it and its alternatives, less what they win
-  beside it. For a bid above 0, it's only worked out from two searches that have finished.
-- A team's cost that's given is exact. Some best selection of the whole auction has just the bids
-  that the team won, and none of its others. The cost is the most that everyone else could win
-  without the team, less what they win beside it there.
+  beside it there. For a bid above 0, it's only worked out from two searches that have finished.
+- A team's cost that's given is exact. The team wins exactly the same bids in a best selection of
+  the whole auction. The cost is the most that everyone else could win without the team, less what
+  they win beside it there.
 - Each listed team has a statement, in order. It has just the team's winners, in order, their total,
   and what they hold of each good, with no zeros.
 - Unless all the steps were used, `is_best()` is true and every cost of both kinds is given.
 - If any selection is worth more than 0, there's a winner.
-- Without `hand_out_spares`, a bid of 0 never wins. With it, one wins just if it makes a selection
-  together with the winners above 0 and the winning bids of 0 that are listed before it.
-- Handing out spare goods leaves what the search decided for each bid above 0, and its cost. It
-  changes no team's cost, except to withhold it.
-- No counted piece of work starts once the steps are used up.
+- Without `hand_out_spares`, a bid of 0 never wins. With it, one wins exactly when it could join the
+  winners above 0 and the winning bids of 0 that are listed before it.
+- Once the search is over, handing out spare goods changes no result or cost of a bid above 0. It
+  may turn a team's cost into `none`, but never into another amount. That the search itself is the
+  same with and without the option is only tested.
+- The searches stop once the steps are used up, after the piece of work that they're on. Reading the
+  input, making a first selection, tightening the bounds one last time and handing out spare goods
+  aren't counted, and happen at any limit.
 
-None of that assumes anything about floating point, which only suggests prices and where to split.
-It does rely on the claims of Stet's own libraries. Your project's first `stet prove` repeats part of
-these proofs, which takes about half a minute.
+The proofs leave two gaps:
+- **They don't say how much work a step is.** The search counts its own steps, so it isn't proved
+  that a limit bounds the time, or that any limit is enough to finish.
+- **If the steps run out, they don't say that the winners are good, or that `upper_bound` is close.**
+  A bid above 0 may then lose even though it fits in what the winners leave, and a bid of 0 may get
+  those goods.
+
+The proofs assume nothing about floating point, which only guides the search. They do rely on the
+claims of Stet's own libraries. Your project's first `stet prove` repeats part of them, which takes
+about half a minute.
 
 **Checked on every call.** The search's answer is checked against your own input, and a
 wrong one would panic. It's proved that any `Outcome` that's returned keeps these rules:
@@ -237,12 +247,13 @@ wrong one would panic. It's proved that any `Outcome` that's returned keeps thes
   and not with dynamic programming.
 - That it does much with its steps: that unrelated groups are searched separately and share the
   steps, that one huge number doesn't stall a search, and that a small auction's `upper_bound` is
-  useful when it's stopped. The proofs take each piece of work's word for how many steps it took.
+  useful when it's stopped.
 - That a team, or a limit or quota that it couldn't exceed, joins no groups, that teams' costs get
   the steps first, and that a team's cost isn't withheld by a group where it has no bids, except
   as "Spare goods" says.
-- That two calls, with and without `hand_out_spares`, have the same winners above 0, `value` and
-  `upper_bound`. That when the steps run out, a bid of 0 withholds no more than "Spare goods" says.
+- That two calls, with and without `hand_out_spares`, have the same `value`, `upper_bound` and
+  winners above 0, with the same costs.
+- That a winning bid of 0 makes a cost `none` only where "Spare goods" says so.
 - That the branches that are kept grow only with the logarithm of the number of unfinished groups.
 - Which `InputError` a bad input gets, and the order of `unused` and of `holdings`.
 - That the examples above build, prove and run in a project of their own.
