@@ -1,13 +1,7 @@
 # Notes
 
 ## Open questions about the spec
-The ticket for spare goods clashes with the rules below in two places, and the rules were kept.
-- Should a bid of 0 win whenever its bundle fits, as the ticket says? That could break rules 3 and
-  4. So it's passed over if one of its alternatives has won, or if it would take its team past its
-  limit or a quota.
-- Should a winning bid of 0 cost 0 even when the steps ran out? It may hold what a better selection
-  needs, and then 0 would break rule 6. So where an unfinished search leaves that open, it still
-  wins, but its cost and its team's are withheld.
+None.
 
 ## Rules that must always hold
 1. A winner gets its whole bundle, once, and a loser gets nothing.
