@@ -82,6 +82,11 @@ pub fn pick(
   // However few the steps are, someone wins if anyone can.
   claim if succeeds { result.value > 0 or is_upper_bound(0, goods, bids, teams) }
 
+  // And no bid above 0 loses if it could simply join the winners above 0.
+  claim if succeeds {
+    outcome.selection_of(result.winners).leaves_no_room(goods, bids, teams)
+  }
+
   // A bid of 0 wins just if the caller asks for that, and there's room for it when its turn comes.
   claim if succeeds and hand_out_spares {
     outcome.selection_of(result.winners).shares_spares(goods, bids, teams)

@@ -48,6 +48,22 @@ pub spec fn Selection.shares_spares(self, goods: [Good], bids: [Bid], teams: [Te
   }
 }
 
+// No bid above 0 that's left out could join the selected bids above 0.
+pub spec fn Selection.leaves_no_room(self, goods: [Good], bids: [Bid], teams: [Team]) -> Bool {
+  every at, bid in bids {
+    if bid.value > 0 and not @has(at) { not @joined_by(at, bids).can_win(goods, bids, teams) }
+  }
+}
+
+// The bid at `at`, and the selected bids above 0.
+pub spec fn Selection.joined_by(self, at: Int, bids: [Bid]) -> Selection {
+  claim every each: Int {
+    result.has(each) == (each == at or (@has(each) and value_at(bids, each) > 0))
+  }
+
+  Selection { positions: @positions.filter(each => value_at(bids, each) > 0) + [at] }
+}
+
 // The team has no more bids than its limit, and they ask for no more than any of its quotas.
 pub spec fn Selection.is_within(self, bids: [Bid], team: Team) -> Bool {
   own = @of_team(bids, team.name)

@@ -146,6 +146,28 @@ test "wherever the steps run out, what's reported is true" {
   }
 }
 
+// A search seldom passes over a bid that fits. It's likeliest with small bids among many large ones
+// that pay about the same rate.
+test "wherever the steps run out, no loser above 0 could join the winners above 0" {
+  seed = each(0..100)
+  var rng = random.new(seed)
+  goods = List.filled_by(8, i => Good { name: "g{i}", quantity: rng.between(10, 20) })
+  var bids = List.filled_by(40, i => {
+    (count, most) = if i % 4 == 0 { (1, 2) } else { (4, 6) }
+    bundle = rng.sample(goods, count).map(good => (good.name, rng.between(1, most)))
+    value = if i == 0 { 0 } else { rng.between(8, 12) * bundle.sum(line => line.1) }
+    one_of: Text? = if rng.chance(0.2) { "t{rng.below(3)}" } else { none }
+    Bid { name: "b{i}", value, bundle, one_of }
+  })
+
+  teams = if each(false, true) { form_teams(seed, goods, edit bids) } else { List<Team>() }
+  for stop in 0..30 {
+    outcome = checked_spares(goods, bids, step_limit: 200 * stop * stop, teams)
+    won = outcome.winners.map(winner => bids[winner.position])
+    expect model.left_out(goods, bids, won, teams) == []
+  }
+}
+
 // If the cable joined two groups, or was searched at all, the same steps wouldn't get as far.
 test "a good with enough for each team's largest request changes nothing, at any step limit" {
   seed = each(0..60)

@@ -1,6 +1,7 @@
 // A search that's stopped mustn't leave out a bid whose goods are left over.
 
 import bundles { Bid, Good, Outcome, Team }
+import ./model
 
 const goods: List<Good> = [
   Good { name: "camera", quantity: 10 },
@@ -29,6 +30,8 @@ test "the last light goes to the bid of 4, wherever the steps run out" {
   hand_out_spares = each(false, true)
   for step_limit in 0..=2000 {
     stopped = bundles.pick(goods, bids, step_limit, [], hand_out_spares)
+    won = stopped.winners.map(winner => bids[winner.position])
+    expect model.left_out(goods, bids, won) == []
     if has_won(stopped, "D") and has_won(stopped, "E") {
       expect has_won(stopped, "A") and not has_won(stopped, "S")
     }

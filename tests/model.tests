@@ -27,6 +27,14 @@ pub fn can_all_win(goods: [Good], bids: [Bid], teams: [Team] = []) -> Bool {
     and teams.all(team => stays_within(team, bids_of(team, bids)))
 }
 
+// The losers above 0 that could each join the winners above 0.
+pub fn left_out(goods: [Good], bids: [Bid], won: [Bid], teams: [Team] = []) -> List<Bid> {
+  picked = won.filter(bid => bid.value > 0)
+  bids.filter(
+    bid => bid.value > 0 and not won.has(bid) and can_all_win(goods, picked + [bid], teams)
+  )
+}
+
 // Tries every selection.
 pub fn best_value(goods: [Good], bids: [Bid], teams: [Team] = []) -> Int {
   best_with(goods, teams, [], bids)
