@@ -20,6 +20,7 @@ None.
     bound, at any step limit.
 11. A caller that doesn't ask for spare goods to be handed out needn't mention them, and they cost
     it no time. Its bids of 0 never win.
+12. However few the steps, a bid above 0 never loses if it could simply join the winners above 0.
 
 ## Other rules that a user would notice
 - A bid for more of a good than exists, or than its team's quota, just loses. It isn't an error.
@@ -41,4 +42,4 @@ None.
   winners are settled: first those of the teams that win there, and then the single winners'.
 - The step limit is tested between pieces of work, so it can be passed by one piece. Reading the
   input and making a first greedy selection aren't counted, so a limit of 0 still gives winners.
-  Nor is the one last pass in which each unfinished group tightens its bound.
+  Nor is the one last pass in which each unfinished group tightens its bound and tops up its winners.

@@ -169,7 +169,8 @@ that wins there and for each winner. That can take exponential time, and without
 runs until it's done.
 
 The limit is for all the searches together, and the same limit always gives the same answer. If it's
-reached, you get the best selection that was found, and each cost that wasn't finished is `none`.
+reached, you get the best selection that was found, topped up until no other bid above 0 fits, and
+each cost that wasn't finished is `none`.
 A billion steps took 2 to 5 seconds on most of the auctions in bench/main.stet, and 10 on the largest.
 
 | Auction | Result |
@@ -209,21 +210,21 @@ of bids that could win together, given the goods, the alternatives, and every li
   and what they hold of each good, with no zeros.
 - Unless all the steps were used, `is_best()` is true and every cost of both kinds is given.
 - If any selection is worth more than 0, there's a winner.
+- No losing bid above 0 could join the winners above 0. It lacks goods, has a winning alternative,
+  or would break its team's limit or a quota.
 - Without `hand_out_spares`, a bid of 0 never wins. With it, one wins exactly when it could join the
   winners above 0 and the winning bids of 0 that are listed before it.
 - Once the search is over, handing out spare goods changes no result or cost of a bid above 0. It
   may turn a team's cost into `none`, but never into another amount. That the search itself is the
   same with and without the option is only tested.
 - The searches stop once the steps are used up, after the piece of work that they're on. Reading the
-  input, making a first selection, tightening the bounds one last time and handing out spare goods
-  aren't counted, and happen at any limit.
+  input, making a first selection, tightening the bounds one last time, topping up the winners and
+  handing out spare goods aren't counted, and happen at any limit.
 
 The proofs leave two gaps:
 - **They don't say how much work a step is.** The search counts its own steps, so it isn't proved
   that a limit bounds the time, or that any limit is enough to finish.
 - **If the steps run out, they don't say that the winners are good, or that `upper_bound` is close.**
-  A bid above 0 may then lose even though it fits in what the winners leave, and a bid of 0 may get
-  those goods.
 
 The proofs assume nothing about floating point, which only guides the search. They do rely on the
 claims of Stet's own libraries. Your project's first `stet prove` repeats part of them, which takes

@@ -139,6 +139,8 @@ pub fn pick(
     outcome.winners_can_win(awarded, goods, bids, teams)
     outcome_has_the_verdicts(awarded, verdicts, searched, team_costs, goods, bids, teams)
     someone_wins(contests, whole, goods, bids, teams)
+    won = outcome.selection_of(awarded.winners)
+    nobody_can_join(won, searched, contests, whole, goods, bids, teams)
     prove if contest.are_finished(contests) {
       bounds.sum() == contests.sum(group => group.main.best_value)
     }

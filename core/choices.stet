@@ -4,8 +4,8 @@
 part proofs/choices
 
 import ./market {
-  Market, Offer, amount_in, demand_from, demand_in, is_selected, selected_amount, selected_value,
-  value_from, value_in,
+  Market, Offer, amount_in, demand_from, demand_in, granted_is_selection, is_selected,
+  selected_amount, selected_value, value_from, value_in,
 }
 import ./selection { Selection }
 import ./sums
@@ -26,6 +26,42 @@ pub fn Choices.new(market: Market) -> Choices {
   claim result.is_valid(market) and result.decisions.is_empty()
 
   Choices { is_decided: List.filled(market.offers.size, false), left: market.supply }
+}
+
+// Accepts the `granted` offers, and then each other one that still fits.
+pub fn Choices.filled_around(market: Market, granted: [Size]) -> Choices {
+  proved require market.is_valid() and market.can_grant(granted)
+  claim result.is_valid(market) and result.value >= market.total_value(granted)
+  claim market.is_filled_by(accepted_in(result.decisions))
+
+  var choices = Choices(market)
+  for at, offer in granted {
+    invariant choices.is_valid(market) and choices.decisions.size == at
+    invariant every i, decision in choices.decisions {
+      decision.is_accepted and decision.offer == granted[i]
+    }
+
+    invariant choices.value == market.total_value(granted[..at])
+    invariant every good, left in choices.left {
+      left == market.supply[good] - market.total_amount(granted[..at], good)
+    }
+
+    prove every good in 0..market.supply.size {
+      market.total_amount(granted[..at + 1], good) <= market.total_amount(granted, good)
+    }
+
+    choices.decide(market, offer, is_accepted: true)
+  }
+
+  for offer in 0..market.offers.size {
+    invariant choices.is_valid(market) and choices.value >= market.total_value(granted)
+    invariant choices.is_full_below(market, offer)
+
+    if choices.can_accept(market, offer) { choices.decide(market, offer, is_accepted: true) }
+  }
+
+  proof nothing_can_be_added(choices, market)
+  choices
 }
 
 pub fn Choices.accepted(self) -> List<Size> {

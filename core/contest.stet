@@ -68,6 +68,7 @@ pub fn Contest.new(take market: Market) -> Contest {
 pub fn run_all(edit contests: List<Contest>, step_limit: Int, room: Size = default_room) {
   claim contests.size == old contests.size
   claim every i, contest in contests { contest.market == (old contests)[i].market }
+  claim every contest in contests { contest.market.is_filled_by(contest.main.best) }
 
   claim before Contest.advance(_, _) { steps_taken() < step_limit }
   claim are_finished(contests) or steps_taken() >= step_limit
@@ -77,7 +78,7 @@ pub fn run_all(edit contests: List<Contest>, step_limit: Int, room: Size = defau
     invariant left == step_limit - steps_taken()
 
     unfinished = contests.count(contest => not contest.is_finished())
-    if unfinished == 0 { return }
+    if unfinished == 0 { break }
 
     share = left.ceil_div(unfinished)
     var waiting = 0
@@ -93,7 +94,6 @@ pub fn run_all(edit contests: List<Contest>, step_limit: Int, room: Size = defau
     }
   }
 
-  // Prices that were only partly worked out still give a far better bound than none.
   for edit contest in contests { contest.wind_up() }
 }
 
@@ -165,7 +165,10 @@ fn won_by(team: Size, market: Market, main: Search) -> Int {
 }
 
 fn Contest.wind_up(edit self) {
-  if not @main.is_finished() { @main.settle(@market) }
+  claim @market == old @market and @market.is_filled_by(@main.best)
+  claim if (old self).main.is_finished() { identical(self, old self) }
+
+  if not @main.is_finished() { @main.wind_up(@market) }
 }
 
 // What the others get without the winner, less what they get beside it.

@@ -365,6 +365,15 @@ pub spec fn Market.is_upper_bound(self, bound: Int, absent: Party?) -> Bool {
   }
 }
 
+// Nothing of any value can be added to these offers.
+pub spec fn Market.is_filled_by(self, indexes: [Size]) -> Bool {
+  every selection: Selection {
+    if @allows(selection) and (every index in indexes { is_selected(@offers, index, selection) }) {
+      value_in(@offers, selection) <= @total_value(indexes)
+    }
+  }
+}
+
 // Some selection is worth this much, and none is worth more.
 pub spec fn Market.is_best_value(self, value: Int, absent: Party?) -> Bool {
   @is_upper_bound(value, absent) and any selection: Selection {

@@ -127,6 +127,28 @@ pub fn Search.advance(edit self, market: Market, room: Size) -> Int {
   1 + market.offers.size + @relaxation.pivot_steps()
 }
 
+// Makes the most of a search that won't get to finish.
+pub fn Search.wind_up(edit self, market: Market) {
+  proved require @is_sound(market) and @absent is none
+  claim @is_sound(market) and @absent is none and market.is_filled_by(@best)
+
+  // Prices that were only partly worked out still give a far better bound than none.
+  @settle(market)
+  @top_up(market)
+}
+
+// Adds each offer that fits beside the best selection, whose branch may have rejected some that do.
+fn Search.top_up(edit self, market: Market) {
+  proved require @is_consistent(market) and @absent is none
+  claim @is_consistent(market) and @best_value >= old @best_value and market.is_filled_by(@best)
+  claim identical(self, Search { ..old self, best: @best, best_value: @best_value })
+
+  filled = Choices.filled_around(market, @best)
+  proof completion_can_be_granted(market, filled, [], none)
+  @best = filled.accepted()
+  @best_value = filled.value
+}
+
 // Once this is false, the prices so far should be enough to rule the branch out. The last tenth of
 // a grain is a margin for rounding errors.
 fn Search.looks_promising(self) -> Bool {
@@ -135,9 +157,9 @@ fn Search.looks_promising(self) -> Bool {
 
 // If the current branch is being priced, this bounds it by the prices so far, and splits it unless
 // that rules it out.
-pub fn Search.settle(edit self, market: Market) {
+fn Search.settle(edit self, market: Market) {
   proved require @is_sound(market)
-  claim @is_sound(market) and @absent == old @absent
+  claim @is_sound(market) and @absent == old @absent and @pricing is none
 
   open = @pricing.take() else return
   estimate = F64(@choices.value) + @relaxation.value()

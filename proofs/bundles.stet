@@ -197,6 +197,7 @@ proof fn outcome_has_the_verdicts(
     }
 
   claim won.value(bids) == chosen_in(searched).value(bids)
+  claim every at, bid in bids { bid.value == 0 or won.has(at) == chosen_in(searched).has(at) }
   claim outcome.has_exact_costs(awarded.winners, goods, bids, teams)
   claim outcome.has_exact_team_costs(awarded, goods, bids, teams)
   claim if chosen.shares_spares(goods, bids, teams) { won.shares_spares(goods, bids, teams) }
@@ -235,5 +236,51 @@ proof fn someone_wins(
   prove every group in contests { group.main.best_value >= 0 }
   if contests.sum(group => group.main.best_value) <= 0 {
     combining.bounds_add_up(markets, whole, goods, bids, teams, contests.map(_ => 0))
+  }
+}
+
+// A bid that joined the winners would add to their value, and no group has room for that.
+proof fn nobody_can_join(
+  won: Selection,
+  verdicts: [Verdict],
+  contests: [Contest],
+  whole: Market,
+  goods: [Good],
+  bids: [Bid],
+  teams: [Team],
+) {
+  spec markets = markets_of(contests)
+
+  require auction.is_valid(goods, bids, teams)
+  require combining.divide_auction(markets, whole, goods, bids, teams)
+  require contest.reports(verdicts, contests)
+  require every group in contests { group.market.is_filled_by(group.main.best) }
+  require every at, bid in bids { bid.value == 0 or won.has(at) == chosen_in(verdicts).has(at) }
+
+  claim won.leaves_no_room(goods, bids, teams)
+
+  contests_agree(verdicts, contests, whole)
+  winners_are_the_contests(verdicts, contests, whole, goods, bids, teams)
+  prove every at, bid in bids {
+    if bid.value > 0 and won.joined_by(at, bids).can_win(goods, bids, teams) { won.has(at) }
+  } by {
+    joined = won.joined_by(at, bids)
+    chosen = chosen_in(verdicts)
+    prove every i, group in contests {
+      value_in(markets[i].offers, joined) <= group.main.best_value
+    } by {
+      prove markets[i].allows(joined)
+      prove every index in group.main.best {
+        market.is_selected(group.market.offers, index, joined)
+      }
+    }
+
+    prove joined.value(bids) <= chosen.value(bids)
+    sum_differs_at(
+      range_list(0, bids.size),
+      at,
+      each => if joined.has(each) { value_at(bids, each) } else { 0 },
+      each => if chosen.has(each) { value_at(bids, each) } else { 0 },
+    )
   }
 }

@@ -121,3 +121,32 @@ pub proof fn next_can_be_decided(choices: Choices, market: Market, path: [Decisi
   claim not decides(choices.decisions, path[done].offer)
   claim if path[done].is_accepted { choices.has_room(market, path[done].offer) }
 }
+
+// No offer is rejected, and each of the first `count` is accepted or doesn't fit.
+spec fn Choices.is_full_below(self, market: Market, count: Int) -> Bool {
+  (every decision in @decisions { decision.is_accepted })
+    and every offer in 0..count { decides(@decisions, offer) or not @has_room(market, offer) }
+}
+
+proof fn nothing_can_be_added(choices: Choices, market: Market) {
+  require choices.is_valid(market), choices.is_full_below(market, market.offers.size)
+
+  spec accepted = accepted_in(choices.decisions)
+  claim market.is_filled_by(accepted)
+
+  prove market.can_grant(accepted)
+  granted_is_selection(market, accepted)
+  prove every selection: Selection {
+    if market.allows(selection)
+        and (every index in accepted { is_selected(market.offers, index, selection) }) {
+      value_in(market.offers, selection) <= market.total_value(accepted)
+    }
+  } by {
+    prove follows(selection, market, choices.decisions)
+    prove every index, offer in market.offers {
+      selection.has(offer.position) == accepted.has(index)
+    } by {
+      if not decides(choices.decisions, index) { selected_has_room(choices, market, index) }
+    }
+  }
+}
