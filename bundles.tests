@@ -25,6 +25,24 @@ test "a label isn't confused with a good of the same name" {
   expect names(pick(one_each(["x", "y"]), bids)) == ["a", "b"]
 }
 
+fn pick_labeled(a: Text?, b: Text?) -> Outcome {
+  pick(one_each(["camera", "drone"]), [bid("A", 500, ["camera"], a), bid("B", 400, ["drone"], b)])
+}
+
+test "an empty label is refused, even if only one bid has it" {
+  expect pick_labeled("", "") fails :empty_label("A")
+  expect pick_labeled(none, "") fails :empty_label("B")
+}
+
+test "bids with no label aren't alternatives, and a space is a label like any other" {
+  unlabeled = pick_labeled(none, none)
+  expect unlabeled.value == 900 and costs(unlabeled) == [0, 0]
+  expect pick_labeled(" ", "  ") == unlabeled
+
+  spaced = pick_labeled(" ", " ")
+  expect names(spaced) == ["A"] and spaced.value == 500 and costs(spaced) == [0]
+}
+
 test "an empty auction has no winners" {
   expect pick([], []).value == 0
   expect pick(one_each(["x"]), []).unused["x"] == 1

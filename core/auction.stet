@@ -43,6 +43,7 @@ pub type InputError =
   | repeated_quota(team: Text, good: Text)
   | unknown_team(bid: Text, team: Text)
   | mixed_alternatives(label: Text, bid: Text)
+  | empty_label(Text)
 
 InputError is Shown {
   fn text(self) -> Text {
@@ -63,6 +64,7 @@ InputError is Shown {
       :unknown_team(bid, team) => "bid '{bid}' names '{team}', which isn't one of the teams"
       :mixed_alternatives(label, bid) =>
         "bid '{bid}' doesn't have the same team as the other alternatives labeled '{label}'"
+      :empty_label(bid) => "bid '{bid}' has an empty label for its alternatives"
     }
   }
 }

@@ -31,3 +31,4 @@ test "the values may add up to the largest Int, and no more" {
 }
 
 expect "{InputError.unknown_good("a", "x")}" == "bid 'a' asks for 'x', which isn't one of the goods"
+expect "{InputError.empty_label("a")}" == "bid 'a' has an empty label for its alternatives"
