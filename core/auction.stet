@@ -167,7 +167,9 @@ pub spec fn are_valid_goods(goods: [Good]) -> Bool {
 }
 
 pub spec fn are_valid_bids(bids: [Bid], goods: [Good]) -> Bool {
-  (every bid in bids { bid.value >= 0 and is_valid_bundle(bid.bundle, goods) })
+  (every bid in bids {
+    bid.value >= 0 and is_valid_bundle(bid.bundle, goods) and bid.one_of != ""
+  })
     and (every i, bid in bids {
       every j in 0..i { bids[j].name != bid.name }
     })
