@@ -25,9 +25,9 @@ None.
 ## Other rules that a user would notice
 - A bid for more of a good than exists, or than its team's quota, just loses. It isn't an error.
 - An empty bundle is allowed, so a bidder can put a value on doing without.
-- Names and labels are compared exactly, so "Lens" isn't "lens". An empty label is a label like any
-  other, so bids that have one are all alternatives. A team may share its name with a label, a bid
-  or a good, and that means nothing.
+- Names and labels are compared exactly, so "Lens" isn't "lens". A label that's only a space is a
+  label like any other. A team may share its name with a label, a bid or a good, and that means
+  nothing.
 - The same input always gives the same winners. In a tie, being listed first promises nothing.
 - A negative step limit is the caller's mistake, and panics.
 - The searches behind a winner's cost are those of its own group, and those behind a team's are of

@@ -54,7 +54,8 @@ bidders from both winning, don't make them alternatives, but have both ask for a
 
 Values and quantities are whole numbers. `pick` fails with an `InputError` if one is negative, two
 goods or two bids share a name, a bid asks for a good that isn't listed, or the values add up to
-more than an Int holds.
+more than an Int holds. It also fails, with `:empty_label` and the bid's name, if a bid's `one_of` is
+`""`. For a bid with no alternatives, leave it `none`.
 
 ## Teams
 

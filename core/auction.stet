@@ -11,7 +11,7 @@ pub data Bid {
   // The name of each good, and how many are wanted. If a good is named twice, the amounts add up.
   bundle: List<(Text, Int)>,
 
-  // Bids with the same label are alternatives, and at most one of them wins.
+  // Bids with the same label are alternatives, and at most one of them wins. It can't be empty.
   one_of: Text? = none,
 
   // The name of the team that makes the bid. Alternatives have to name the same one, or all none.
@@ -92,6 +92,9 @@ pub fn validate(goods: [Good], bids: [Bid], teams: [Team] = []) fails InputError
     if not bid_names.add(bid.name) { fail :repeated_bid(bid.name) }
     if bid.value < 0 { fail :negative_value(bid.name) }
     total = total.checked_add(bid.value) else fail :values_too_large
+
+    // A blank column of labels would otherwise make all the bids alternatives.
+    if bid.one_of == "" { fail :empty_label(bid.name) }
 
     for line, (good, amount) in bid.bundle {
       invariant is_valid_bundle(bid.bundle[..line], goods)
