@@ -21,6 +21,7 @@ None.
 11. A caller that doesn't ask for spare goods to be handed out needn't mention them, and they cost
     it no time. Its bids of 0 never win.
 12. However few the steps, a bid above 0 never loses if it could simply join the winners above 0.
+13. Whatever its bids, a group that has finished needs no more memory than its input and answers do.
 
 ## Other rules that a user would notice
 - A bid for more of a good than exists, or than its team's quota, just loses. It isn't an error.

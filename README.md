@@ -189,7 +189,8 @@ if several competing bids are each worth 10^15 or more, even 60 bids may never f
 unit for those. Bids whose values closely follow their large amounts of a good are also hard.
 
 A hard group keeps about 64 MB of branches to come back to. Each further group that's unfinished
-gets less, so 200 of them took 350 MB.
+gets less, so 200 of them took 350 MB. A group that has finished frees all that its searches built
+up, and needs only the memory for its bids and its answers.
 
 ## What's proved and what's tested
 
@@ -257,7 +258,8 @@ wrong one would panic. It's proved that any `Outcome` that's returned keeps thes
   winners above 0, with the same costs.
 - That a winning bid of 0 makes a cost `none` only where "Spare goods" says so.
 - That the branches that are kept grow only with the logarithm of the number of unfinished groups.
+- That hundreds of groups which have finished add little to the peak memory.
 - Which `InputError` a bad input gets, and the order of `unused` and of `holdings`.
 - That the examples above build, prove and run in a project of their own.
 
-How long a step takes, and how many bytes are used, were only measured.
+How long a step takes, and how many bytes an unfinished group uses, were only measured.

@@ -95,11 +95,12 @@ pub fn Agenda.next(edit self, decisions: [Decision], best_value: Int, room: Size
     invariant @recent.is_empty() and @is_left_of(old self, best_value)
 
     @held -= branch.replay.size + 1
+
+    // An empty heap keeps its memory, and this isn't called again if the last branch is ruled out.
+    if @shelved.is_empty() { @shelved = Heap() }
     if branch.ceiling > best_value { return branch }
   }
 
-  // An empty heap keeps its memory, and a finished search is kept until every group is done.
-  @shelved = Heap()
   none
 }
 

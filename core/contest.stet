@@ -138,6 +138,9 @@ fn Contest.advance(edit self, room: Size) -> Int {
   }
 
   @rerun = none
+
+  // A finished contest is kept until every other one is done too.
+  if @is_finished() { @main.retire(@market) }
   1
 }
 

@@ -97,6 +97,25 @@ pub fn Search.without(self, market: Market, party: Party) -> Search {
   }
 }
 
+// Keeps a finished search's answer, and frees all that it built up on the way. That includes what
+// `without` starts from, so it can't be called after this.
+pub fn Search.retire(edit self, market: Market) {
+  proved require @is_finished() and @is_sound(market) and @absent is none
+  claim @is_finished() and @is_sound(market) and @absent is none
+  claim @best == old @best and @best_value == old @best_value
+
+  self = Search {
+    best: @best,
+    best_value: @best_value,
+    grain: @grain,
+    choices: Choices(market),
+    ceiling: @best_value,
+    relaxation: Relaxation(Market { supply: [], offers: [] }),
+    history: History(0),
+    agenda: Agenda(),
+  }
+}
+
 // Whether every branch has been searched or ruled out, so that `best` can't be beaten.
 pub fn Search.is_finished(self) -> Bool { @ceiling <= @best_value and @agenda.is_empty() }
 
