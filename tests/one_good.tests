@@ -29,3 +29,24 @@ test "standard requests for 7 and for 5 are settled" {
   expect outcome.value == 10_100
   expect_list_prices(outcome, List.filled(10, 710) + List.filled(6, 500))
 }
+
+// These want 1, 2, … 100 lights, and all but the first are worth 100.
+fn rising_requests(first_value: Int) -> List<(Int, Int)> {
+  List.filled_by(100, i => (if i == 0 { first_value } else { 100 }, i + 1))
+}
+
+// A loser could take the place of any winner but the two smallest.
+fn expect_76_winners(outcome: Outcome, value: Int) {
+  expect outcome.is_best() and outcome.value == value and outcome.winners.size == 76
+  expect outcome.winners[..2].all(winner => winner.position < 2 and winner.cost_to_others == 0)
+  expect outcome.winners[2..].all(winner => winner.cost_to_others == 100)
+}
+
+test "requests of equal worth are settled when one is worth a little more, or far more" {
+  first_value = each(101, 10.pow(15) + 1)
+  expect_76_winners(pick_lights(3000, rising_requests(first_value)), first_value + 7500)
+}
+
+test "requests of equal worth are settled beside a hopeless bid for everything" {
+  expect_76_winners(pick_lights(3000, rising_requests(100) + [(1, 3000)]), 7600)
+}
