@@ -119,7 +119,8 @@ fn group_of(whole: Market, indexes: [Size], scarce: [Bool]) -> Market {
     offers.push(Offer { ..offer, needs })
   }
 
-  group = Market { supply: goods.map((good, _) => whole.supply[good]), offers }
+  implied_count = goods.count((good, _) => good >= whole.supply.size - whole.implied_count)
+  group = Market { supply: goods.map((good, _) => whole.supply[good]), offers, implied_count }
   proof renumbering_keeps_fit(group, whole, indexes, scarce, goods)
   group
 }

@@ -1,4 +1,5 @@
 import ./auction { Bid, Good }
+import ./rounding
 
 const stock: List<Good> = [
   Good { name: "x", quantity: 1 },
@@ -35,4 +36,14 @@ test "a good links bids only if there isn't enough of it" {
 
 test "a bid that can't be met links nothing" {
   expect grouped([(["x"], none), (["x", "y", "y"], none), (["y"], none)]) == [[0], [2]]
+}
+
+test "each group counts its own implied goods, and starts with a real one" {
+  offers = List.filled_by(6, position => {
+    Offer { position, value: 1, set: position, needs: [Need { good: position / 3, amount: 2 }] }
+  })
+
+  var whole = Market { supply: [4, 5], offers }
+  rounding.add_implied_goods(edit whole)
+  expect split(whole).map(group => (group.supply, group.implied_count)) == [([4], 0), ([5, 2], 1)]
 }

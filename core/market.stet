@@ -30,7 +30,13 @@ pub data Offer {
 // The offers that a cost is for, which are left out to see what the others would get.
 pub type Party = set(Size) | team(Size)
 
-pub data Market { supply: List<Int>, offers: List<Offer> }
+pub data Market {
+  supply: List<Int>,
+  offers: List<Offer>,
+
+  // How many of the goods are just another one counted in lots. Before a split, they come last.
+  implied_count: Size = 0,
+}
 
 data AlternativeSet { good: Size, name: Size }
 

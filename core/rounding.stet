@@ -52,6 +52,7 @@ fn add_lots(edit whole: Market, good: Size, wanted: [Request], lot: Int) {
   }
 
   whole.supply.push(rounded(supply, lot, spare))
+  whole.implied_count += 1
 
   proof lots_keep_selections(whole, before, good, lot, spare)
 }
