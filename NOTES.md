@@ -22,6 +22,8 @@ None.
     it no time. Its bids of 0 never win.
 12. However few the steps, a bid above 0 never loses if it could simply join the winners above 0.
 13. Whatever its bids, a group that has finished needs no more memory than its input and answers do.
+14. Given one good with a quantity of up to 3,000, and up to 200 bids with no alternatives, limits or
+    quotas, a billion steps give the best winners, called the best, and every cost.
 
 ## Other rules that a user would notice
 - A bid for more of a good than exists, or than its team's quota, just loses. It isn't an error.

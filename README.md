@@ -184,9 +184,18 @@ A billion steps took 2 to 5 seconds on most of the auctions in bench/main.stet, 
 | 100 such bidders, 50 goods | Winners within 2.2% of the bound, and no costs, in 2 billion steps |
 | 1,000,000 bids that are all linked | A bound of 19 times the winners' value, and no costs, in 2 billion steps |
 
-Prices are estimated to about 15 digits. One huge value or amount among small ones is handled, but
+**Given one good with a quantity of up to 3,000, and up to 200 bids with no alternatives, limits or
+quotas, a billion steps give the best winners, called the best, and every cost, whatever the values
+and amounts.** That's because a group with only one scarce good has a second method, a table of the
+best value for each amount, which takes bids × (quantity + 1) steps. A search goes over to the table
+once it has taken that many itself, so even with a team for each bid, all the searches need under
+half a billion. Larger groups get a table too, if it fits in 64 MB at about a byte for each step.
+
+Other groups have only the prices, and many bids of about equal worth, or of a few standard sizes,
+can still stall them. So can bids whose values closely follow their large amounts of a good. Prices
+are estimated to about 15 digits. One huge value or amount among small ones doesn't spoil them, but
 if several competing bids are each worth 10^15 or more, even 60 bids may never finish. Use a coarser
-unit for those. Bids whose values closely follow their large amounts of a good are also hard.
+unit for those.
 
 A hard group keeps about 64 MB of branches to come back to. Each further group that's unfinished
 gets less, so 200 of them took 350 MB. A group that has finished frees all that its searches built
@@ -249,8 +258,9 @@ wrong one would panic. It's proved that any `Outcome` that's returned keeps thes
   off, and auctions of a million bids. Auctions with teams are compared with trying every selection,
   and not with dynamic programming.
 - That it does much with its steps: that unrelated groups are searched separately and share the
-  steps, that one huge number doesn't stall a search, and that a small auction's `upper_bound` is
+  steps, that one huge number doesn't spoil the prices, and that a small auction's `upper_bound` is
   useful when it's stopped.
+- That a billion steps are enough for 200 bids on 3,000 of one good.
 - That a team, or a limit or quota that it couldn't exceed, joins no groups, that teams' costs get
   the steps first, and that a team's cost isn't withheld by a group where it has no bids, except
   as "Spare goods" says.

@@ -2,6 +2,9 @@
 //
 // The search works in small pieces and doesn't recurse, so it can stop at any point and its depth
 // has no limit. It names offers by their indexes, and every call has to be given the same market.
+//
+// Where there's only one good, a search that has taken as many steps as a table would goes over to
+// the table. So it takes at most about twice as many as the quicker of the two methods.
 
 part proofs/search
 
@@ -9,6 +12,7 @@ import ./agenda { Agenda, Branch }
 import ./bound { Appraisal }
 import ./choices { Choices, Decision, are_open, decides, follows, is_path, leaves_open }
 import ./history { History, Split }
+import ./knapsack
 import ./market {
   Market, Party, granted_is_selection, indexes_below, is_selected, selected_value, value_from,
   value_in,
@@ -41,6 +45,8 @@ pub type Search {
 
   // The party that doesn't take part, if there is one.
   pub readonly absent: Party? = none,
+
+  steps_taken: Int = 0,
 }
 
 // Starts from a greedy selection, so that there's an answer however soon the search stops.
@@ -68,17 +74,7 @@ pub fn Search.without(self, market: Market, party: Party) -> Search {
   proved require @is_finished() and @is_sound(market) and @absent is none
   claim result.is_sound(market) and result.absent == party
 
-  var choices = Choices(market)
-  for index, offer in market.offers {
-    invariant every decision in choices.decisions {
-      decision.offer < index
-        and not decision.is_accepted
-        and market.offers[decision.offer].is_in(party)
-    }
-
-    if offer.is_in(party) { choices.decide(market, index, is_accepted: false) }
-  }
-
+  choices = first_choices(market, party)
   best = @best.filter(offer => not market.offers[offer].is_in(party))
   proof some_can_be_granted(market, @best, party)
 
@@ -95,6 +91,28 @@ pub fn Search.without(self, market: Market, party: Party) -> Search {
     agenda: @agenda,
     absent: party,
   }
+}
+
+// The branch that has every selection without the absent party.
+fn first_choices(market: Market, absent: Party?) -> Choices {
+  proved require market.is_valid()
+  claim result.is_valid(market) and rejects(result.decisions, market, absent)
+  claim every decision in result.decisions {
+    not decision.is_accepted and market.offers[decision.offer].is_in(absent)
+  }
+
+  var choices = Choices(market)
+  for index, offer in market.offers {
+    invariant every decision in choices.decisions {
+      decision.offer < index
+        and not decision.is_accepted
+        and market.offers[decision.offer].is_in(absent)
+    }
+
+    if offer.is_in(absent) { choices.decide(market, index, is_accepted: false) }
+  }
+
+  choices
 }
 
 // Keeps a finished search's answer, and frees all that it built up on the way. That includes what
@@ -125,6 +143,44 @@ pub fn Search.upper_bound(self) -> Int { max(@best_value, max(@ceiling, @agenda.
 // Does one small piece of the search, and returns about how many steps it took. The branches that
 // it has put off get `room` for that many decisions.
 pub fn Search.advance(edit self, market: Market, room: Size) -> Int {
+  proved require @is_sound(market)
+  claim @is_sound(market) and @absent == old @absent
+
+  steps = if knapsack.steps_for(market) is some(table_steps) and @steps_taken >= table_steps {
+    @advance_by_table(market, table_steps)
+  } else {
+    @advance_by_branches(market, room)
+  }
+
+  @steps_taken += steps
+  steps
+}
+
+// The table's steps are counted a row at a time, and only then is it filled in, all at once. That
+// way it can't take other groups' shares of the steps, and a group that's waiting holds no table.
+fn Search.advance_by_table(edit self, market: Market, table_steps: Int) -> Int {
+  proved require @is_sound(market) and market.supply.size > 0
+  claim @is_sound(market) and @absent == old @absent
+
+  if @steps_taken < 2 * table_steps { return table_steps / market.offers.size }
+
+  @agenda = Agenda()
+  @pricing = none
+  @choices = first_choices(market, @absent)
+  open = @choices.open_offers(market)
+  packing = knapsack.pack(market.offers, open, @choices.left[0])
+  proof packing_bounds_branch(market, @choices, open, packing.value)
+  @ceiling = @choices.value + packing.value
+
+  @complete_greedily(market, packing.offers)
+  if not @is_finished() {
+    panic("offers that fit in a good didn't fit in one that it implies")
+  }
+
+  market.size()
+}
+
+fn Search.advance_by_branches(edit self, market: Market, room: Size) -> Int {
   proved require @is_sound(market)
   claim @is_sound(market) and @absent == old @absent
 

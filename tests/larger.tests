@@ -67,6 +67,19 @@ test "teams with alternatives share two pools" {
   expect_agreement(goods, bids, some_bids => best_by_table(some_bids, 37, 29))
 }
 
+// Prices can't settle these, so the steps run out before, during and after a table. The teams have
+// one bid each, and so no alternatives.
+test "requests of about equal worth share one pool" {
+  var rng = random.new(each(0..6))
+  goods = [Good { name: "cores", quantity: 0 }, Good { name: "memory", quantity: 250 }]
+  bids = List.filled_by(50, i => {
+    bundle: List<(Text, Int)> = [("cores", 0), ("memory", rng.between(1, 20))]
+    Bid { name: "b{i}", value: rng.between(100, 110), bundle, one_of: "t{i}" }
+  })
+
+  expect_agreement(goods, bids, some_bids => best_by_table(some_bids, 0, 250))
+}
+
 // Works out the best value up to each hour. Each bundle is a run of hours, named by their numbers.
 fn best_by_hours(bids: [Bid], hours: Int) -> Int {
   var best = List.filled(hours + 1, 0)

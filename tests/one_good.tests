@@ -50,3 +50,26 @@ test "requests of equal worth are settled when one is worth a little more, or fa
 test "requests of equal worth are settled beside a hopeless bid for everything" {
   expect_76_winners(pick_lights(3000, rising_requests(100) + [(1, 3000)]), 7600)
 }
+
+test "groups that need tables don't keep an easy one from getting its cost" {
+  goods = List.filled_by(5, i => Good { name: "g{i}", quantity: if i < 4 { 3000 } else { 1 } })
+  bids = goods.flat_map(good => {
+    requests = if good.quantity == 1 {
+      List.filled_by(2, i => (i + 2, 1))
+    } else {
+      rising_requests(101)
+    }
+
+    requests.map(((value, amount)) => Bid {
+      name: "{good.name} {value} {amount}",
+      value,
+      bundle: [(good.name, amount)],
+    })
+  })
+
+  // Each table takes about 300,000 steps.
+  for step_limit in 200_000..4_000_000 by 200_000 {
+    easy = try bundles.pick(goods, bids, step_limit).winners.last()
+    expect easy.value == 3 and easy.cost_to_others == 2
+  }
+}
