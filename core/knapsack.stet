@@ -58,10 +58,6 @@ fn consider(edit most: List<Int>, amount: Int, value: Int) -> List<Bool> {
 
   var is_taken = List.filled(most.size, false)
   for room in reverse 0..most.size {
-    invariant most.size == old most.size and every each, worth in most {
-      worth == if each < room { (old most)[each] } else { raised(old most, each, amount, value) }
-    }
-
     if room < amount { break }
     with_offer = most[room - amount] + value
     is_taken[room] = with_offer > most[room]

@@ -269,7 +269,6 @@ proof fn nobody_can_join(
     prove every i, group in contests {
       value_in(markets[i].offers, joined) <= group.main.best_value
     } by {
-      prove markets[i].allows(joined)
       prove every index in group.main.best {
         market.is_selected(group.market.offers, index, joined)
       }

@@ -134,7 +134,6 @@ proof fn nothing_can_be_added(choices: Choices, market: Market) {
   spec accepted = accepted_in(choices.decisions)
   claim market.is_filled_by(accepted)
 
-  prove market.can_grant(accepted)
   granted_is_selection(market, accepted)
   prove every selection: Selection {
     if market.allows(selection)
@@ -142,7 +141,6 @@ proof fn nothing_can_be_added(choices: Choices, market: Market) {
       value_in(market.offers, selection) <= market.total_value(accepted)
     }
   } by {
-    prove follows(selection, market, choices.decisions)
     prove every index, offer in market.offers {
       selection.has(offer.position) == accepted.has(index)
     } by {
