@@ -22,8 +22,8 @@ None.
     it no time. Its bids of 0 never win.
 12. However few the steps, a bid above 0 never loses if it could simply join the winners above 0.
 13. Whatever its bids, a group that has finished needs no more memory than its input and answers do.
-14. Given one good with a quantity of up to 3,000, and up to 200 bids with no alternatives, limits or
-    quotas, a billion steps give the best winners, called the best, and every cost.
+14. Given one good with a quantity of up to 3,000, and up to 200 bids with no alternatives, limits
+    or quotas, a billion steps give the best winners, called the best, and every cost.
 
 ## Other rules that a user would notice
 - A bid for more of a good than exists, or than its team's quota, just loses. It isn't an error.
@@ -45,4 +45,4 @@ None.
   winners are settled: first those of the teams that win there, and then the single winners'.
 - The step limit is tested between pieces of work, so it can be passed by one piece. Reading the
   input and making a first greedy selection aren't counted, so a limit of 0 still gives winners.
-  Nor is the one last pass in which each unfinished group tightens its bound and tops up its winners.
+  Nor is the last pass in which each unfinished group tightens its bound and tops up its winners.

@@ -54,8 +54,8 @@ bidders from both winning, don't make them alternatives, but have both ask for a
 
 Values and quantities are whole numbers. `pick` fails with an `InputError` if one is negative, two
 goods or two bids share a name, a bid asks for a good that isn't listed, or the values add up to
-more than an Int holds. It also fails, with `:empty_label` and the bid's name, if a bid's `one_of` is
-`""`. For a bid with no alternatives, leave it `none`.
+more than an Int holds. It also fails, with `:empty_label` and the bid's name, if a bid's `one_of`
+is `""`. For a bid with no alternatives, leave it `none`.
 
 ## Teams
 
@@ -189,7 +189,8 @@ quotas, a billion steps give the best winners, called the best, and every cost, 
 and amounts.** That's because a group with only one scarce good has a second method, a table of the
 best value for each amount, which takes bids × (quantity + 1) steps. A search goes over to the table
 once it has taken that many itself, so even with a team for each bid, all the searches need under
-half a billion. Larger groups get a table too, if it fits in 64 MB at about a byte for each step.
+half a billion. A larger group of one good gets a table too, if that fits in 64 MB at about a byte
+for each step. There's only ever one table at a time.
 
 Other groups have only the prices, and many bids of about equal worth, or of a few standard sizes,
 can still stall them. So can bids whose values closely follow their large amounts of a good. Prices
@@ -260,7 +261,8 @@ wrong one would panic. It's proved that any `Outcome` that's returned keeps thes
 - That it does much with its steps: that unrelated groups are searched separately and share the
   steps, that one huge number doesn't spoil the prices, and that a small auction's `upper_bound` is
   useful when it's stopped.
-- That a billion steps are enough for 200 bids on 3,000 of one good.
+- That a billion steps are enough for 200 bids on 3,000 of one good. It's proved that no selection
+  beats a table's value. That the table's winners reach it is checked on every call.
 - That a team, or a limit or quota that it couldn't exceed, joins no groups, that teams' costs get
   the steps first, and that a team's cost isn't withheld by a group where it has no bids, except
   as "Spare goods" says.
