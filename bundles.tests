@@ -1,32 +1,27 @@
-import random
-
-fn one_each(names: [Str]) -> List<Good> { names.map(name => Good { name, quantity: 1 }) }
-
-fn bid(name: Str, value: Int, goods: [Str], one_of: Text? = none) -> Bid {
-  Bid { name, value, bundle: goods.map(good => (copy good, 1)), one_of }
-}
-
-fn names(picked: Outcome) -> List<Text> { picked.winners.map(winner => winner.name) }
+import ./tests/helpers { bid, hard_group, one_each, winner_costs, winner_names }
 
 test "two smaller bids beat the highest one, and its other goods go unused" {
   bids = [bid("all", 10, ["x", "y", "z"]), bid("left", 6, ["x"]), bid("right", 5, ["y"])]
   picked = pick(one_each(["x", "y", "z"]), bids)
-  expect names(picked) == ["left", "right"] and picked.value == 11
+  expect winner_names(picked) == ["left", "right"] and picked.value == 11
   expect picked.unused == Map.of_pairs([("x", 0), ("y", 0), ("z", 1)])
 }
 
 test "only one alternative wins, even if there's enough for both" {
-  bids = [bid("first", 4, ["x"], "team"), bid("second", 6, ["y"], "team")]
-  expect names(pick(one_each(["x", "y"]), bids)) == ["second"]
+  bids = [bid("first", 4, ["x"], one_of: "team"), bid("second", 6, ["y"], one_of: "team")]
+  expect winner_names(pick(one_each(["x", "y"]), bids)) == ["second"]
 }
 
 test "a label isn't confused with a good of the same name" {
-  bids = [bid("a", 4, ["x"]), bid("b", 6, ["y"], "x")]
-  expect names(pick(one_each(["x", "y"]), bids)) == ["a", "b"]
+  bids = [bid("a", 4, ["x"]), bid("b", 6, ["y"], one_of: "x")]
+  expect winner_names(pick(one_each(["x", "y"]), bids)) == ["a", "b"]
 }
 
 fn pick_labeled(a: Text?, b: Text?) -> Outcome {
-  pick(one_each(["camera", "drone"]), [bid("A", 500, ["camera"], a), bid("B", 400, ["drone"], b)])
+  pick(one_each(["camera", "drone"]), [
+    bid("A", 500, ["camera"], one_of: a),
+    bid("B", 400, ["drone"], one_of: b),
+  ])
 }
 
 test "an empty label is refused, even if only one bid has it" {
@@ -36,11 +31,11 @@ test "an empty label is refused, even if only one bid has it" {
 
 test "bids with no label aren't alternatives, and a space is a label like any other" {
   unlabeled = pick_labeled(none, none)
-  expect unlabeled.value == 900 and costs(unlabeled) == [0, 0]
+  expect unlabeled.value == 900 and winner_costs(unlabeled) == [0, 0]
   expect pick_labeled(" ", "  ") == unlabeled
 
   spaced = pick_labeled(" ", " ")
-  expect names(spaced) == ["A"] and spaced.value == 500 and costs(spaced) == [0]
+  expect winner_names(spaced) == ["A"] and spaced.value == 500 and winner_costs(spaced) == [0]
 }
 
 test "an empty auction has no winners" {
@@ -49,7 +44,7 @@ test "an empty auction has no winners" {
 }
 
 test "a bid for nothing wins, and a bid of nothing doesn't" {
-  expect names(pick(one_each(["x"]), [bid("a", 1, []), bid("b", 0, ["x"])])) == ["a"]
+  expect winner_names(pick(one_each(["x"]), [bid("a", 1, []), bid("b", 0, ["x"])])) == ["a"]
 }
 
 test "a bid for more than exists loses, even if its amounts overflow" {
@@ -59,7 +54,7 @@ test "a bid for more than exists loses, even if its amounts overflow" {
     Bid { name: "b", value: 1, bundle: [("x", most)] },
   ]
 
-  expect names(pick([Good { name: "x", quantity: most }], bids)) == ["b"]
+  expect winner_names(pick([Good { name: "x", quantity: most }], bids)) == ["b"]
 }
 
 expect pick([], [bid("a", 1, ["x"])]) fails :unknown_good("a", "x")
@@ -76,32 +71,38 @@ test "unrelated contests are searched separately" {
   expect pick(goods, bids).value == 1500
 }
 
-fn costs(picked: Outcome) -> List<Int?> { picked.winners.map(winner => winner.cost_to_others) }
-
 test "the winner of a single good costs the second highest bid" {
   bids = [bid("a", 3, ["x"]), bid("b", 9, ["x"]), bid("c", 7, ["x"]), bid("alone", 4, ["y"])]
-  expect costs(pick(one_each(["x", "y"]), bids)) == [7, 0]
+  expect winner_costs(pick(one_each(["x", "y"]), bids)) == [7, 0]
 }
 
 test "each of two winners costs what the other couldn't make up" {
   bids = [bid("both", 10, ["x", "y"]), bid("left", 8, ["x"]), bid("right", 5, ["y"])]
-  expect costs(pick(one_each(["x", "y"]), bids)) == [5, 2]
+  expect winner_costs(pick(one_each(["x", "y"]), bids)) == [5, 2]
 }
 
 test "in a tie, the winner costs its whole bid" {
-  expect costs(pick(one_each(["x"]), [bid("a", 5, ["x"]), bid("b", 5, ["x"])])) == [5]
+  expect winner_costs(pick(one_each(["x"]), [bid("a", 5, ["x"]), bid("b", 5, ["x"])])) == [5]
 }
 
 test "a team's own second choice isn't a cost to others" {
-  bids = [bid("first", 10, ["x"], "team"), bid("second", 8, ["y"], "team"), bid("rival", 1, ["x"])]
+  bids = [
+    bid("first", 10, ["x"], one_of: "team"),
+    bid("second", 8, ["y"], one_of: "team"),
+    bid("rival", 1, ["x"]),
+  ]
   picked = pick(one_each(["x", "y"]), bids)
-  expect names(picked) == ["first"] and costs(picked) == [1]
+  expect winner_names(picked) == ["first"] and winner_costs(picked) == [1]
 }
 
 test "pushing a team to its second choice costs it the difference" {
-  bids = [bid("first", 10, ["x"], "team"), bid("second", 8, ["y"], "team"), bid("rival", 7, ["x"])]
+  bids = [
+    bid("first", 10, ["x"], one_of: "team"),
+    bid("second", 8, ["y"], one_of: "team"),
+    bid("rival", 7, ["x"]),
+  ]
   picked = pick(one_each(["x", "y"]), bids)
-  expect names(picked) == ["second", "rival"] and costs(picked) == [0, 2]
+  expect winner_names(picked) == ["second", "rival"] and winner_costs(picked) == [0, 2]
 }
 
 // At each site, three teams clash in pairs. Each team would take a badge with either of its bids.
@@ -111,8 +112,8 @@ test "a badge for every team doesn't tie unrelated sites together" {
     for team in 0..3 {
       (own, next) = ("{site}.{team}", "{site}.{(team + 1) % 3}")
       goods.push(Good { name: own, quantity: 1 })
-      bids.push(bid("first {own}", 10, [own, next, "badge"], own))
-      bids.push(bid("second {own}", 1, ["badge"], own))
+      bids.push(bid("first {own}", 10, [own, next, "badge"], one_of: own))
+      bids.push(bid("second {own}", 1, ["badge"], one_of: own))
     }
   }
 
@@ -124,19 +125,13 @@ test "a badge for every team doesn't tie unrelated sites together" {
 test "with no steps, there's a greedy selection and no costs" {
   bids = [bid("all", 10, ["x", "y"]), bid("left", 6, ["x"]), bid("right", 6, ["y"])]
   picked = pick(one_each(["x", "y"]), bids, step_limit: 0)
-  expect names(picked) == ["all"] and costs(picked) == [none]
+  expect winner_names(picked) == ["all"] and winner_costs(picked) == [none]
   expect not picked.is_best() and picked.upper_bound >= 12
 }
 
 test "a hard group doesn't keep an easy one from getting its costs" {
-  var rng = random.new(1), goods = List<Good>(), bids = List<Bid>()
-  for i in 0..40 { goods.push(Good { name: "g{i}", quantity: 1 }) }
-  for i in 0..200 {
-    bundle = rng.sample(goods, 4).map(good => (good.name, 1))
-    bids.push(Bid { name: "b{i}", value: rng.between(900, 1000), bundle })
-  }
-
-  bids.extend([bid("low", 2, ["x"]), bid("high", 3, ["x"])])
+  (goods, hard) = hard_group()
+  bids = hard + [bid("low", 2, ["x"]), bid("high", 3, ["x"])]
   picked = pick(goods + one_each(["x"]), bids, step_limit: 200_000)
   expect not picked.is_best()
   expect picked.winners.filter(winner => winner.cost_to_others is not none)
@@ -151,7 +146,7 @@ test "a ring of equal bids is settled at once, whatever their value" {
   bids = List.filled_by(58, i => bid("b{i}", value, ["g{i % 29}", "g{(i + 1) % 29}"]))
   picked = pick(goods, bids, step_limit: 1_000_000)
   expect picked.is_best() and picked.value == 14 * value
-  expect costs(picked).all(cost => cost == value)
+  expect winner_costs(picked).all(cost => cost == value)
 }
 
 // Half of a 51st pair would fit too, and there are too many near ties for a search to rule that out
@@ -161,18 +156,12 @@ test "bids for pairs from an odd quantity are settled at once" {
   picked = pick([Good { name: "x", quantity: 101 }], bids, step_limit: 1_000_000)
   expect picked.is_best()
   expect picked.value == bids.map(each => each.value).sorted().last_items(50).sum()
-  expect costs(picked).all(cost => cost == 1003)
+  expect winner_costs(picked).all(cost => cost == 1003)
 }
 
 // The sum of all the bids would be a true bound too, but a useless one.
 test "a search that's stopped before its first split still gets a bound from its prices" {
-  var rng = random.new(1)
-  goods = List.filled_by(40, i => Good { name: "g{i}", quantity: 1 })
-  bids = List.filled_by(200, i => Bid {
-    name: "b{i}",
-    value: rng.between(900, 1000),
-    bundle: rng.sample(goods, 4).map(good => (good.name, 1)),
-  })
+  (goods, bids) = hard_group()
 
   // Ten bundles would take every good, so the best bound from prices is at most 10,000.
   picked = pick(goods, bids, step_limit: 60_000)
@@ -186,12 +175,12 @@ test "a huge value, given so that one bid is sure to win, doesn't stall the othe
   bids = [bid("sure", 10.pow(18), ["x"])] + sixty_small_bids()
   picked = pick([Good { name: "x", quantity: 31 }], bids, step_limit: 1_000_000)
   expect picked.is_best() and picked.value == 10.pow(18) + 1365
-  expect costs(picked).all(cost => cost == 30)
+  expect winner_costs(picked).all(cost => cost == 30)
 }
 
 test "a bid for nearly all of a large good doesn't stall those who share the rest" {
   bids = [Bid { name: "bulk", value: 10_000, bundle: [("x", 1_000_000_000)] }] + sixty_small_bids()
   picked = pick([Good { name: "x", quantity: 1_000_000_030 }], bids, step_limit: 1_000_000)
   expect picked.is_best() and picked.value == 10_000 + 1365
-  expect costs(picked)[0] == 465 and costs(picked)[1..].all(cost => cost == 30)
+  expect winner_costs(picked)[0] == 465 and winner_costs(picked)[1..].all(cost => cost == 30)
 }

@@ -1,6 +1,7 @@
 // A search that's stopped mustn't leave out a bid whose goods are left over.
 
 import bundles { Bid, Good, Outcome, Team }
+import ./helpers { winners }
 import ./model
 
 const goods: List<Good> = [
@@ -18,10 +19,6 @@ const bids: List<Bid> = [
   Bid { name: "S", value: 0, bundle: [("light", 1)] },
 ]
 
-fn costs(outcome: Outcome) -> List<(Text, Int?)> {
-  outcome.winners.map(winner => (winner.name, winner.cost_to_others))
-}
-
 fn has_won(outcome: Outcome, name: Str) -> Bool {
   outcome.winners.any(winner => winner.name == name)
 }
@@ -38,7 +35,7 @@ test "the last light goes to the bid of 4, wherever the steps run out" {
   }
 
   outcome = bundles.pick(goods, bids, 1_000_000_000, [], hand_out_spares)
-  expect costs(outcome) == [("A", 0), ("D", 15), ("E", 24)]
+  expect winners(outcome) == [("A", 0), ("D", 15), ("E", 24)]
   expect outcome.value == 73 and outcome.unused.values() == [0, 0]
 }
 
@@ -52,7 +49,7 @@ test "a bid doesn't get what's left over if its team is at its limit" {
   }
 
   outcome = bundles.pick(goods, with_film, 1_000_000_000, teams, hand_out_spares: true)
-  expect costs(outcome) == [("D", 19), ("E", 24), ("S", 0)] and outcome.value == 69
+  expect winners(outcome) == [("D", 19), ("E", 24), ("S", 0)] and outcome.value == 69
 
   film = outcome.statements[0]
   expect film.winners == [outcome.winners[0]] and film.value == 39 and film.cost_to_others == 15

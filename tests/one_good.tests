@@ -1,6 +1,7 @@
 // Auctions of one good that bounds from prices alone can't settle.
 
 import bundles { Bid, Good, Outcome }
+import ./helpers { lights }
 
 // Each request is a value and a number of lights.
 fn pick_lights(quantity: Int, requests: [(Int, Int)]) -> Outcome {
@@ -9,7 +10,7 @@ fn pick_lights(quantity: Int, requests: [(Int, Int)]) -> Outcome {
     Bid { name: "b{i}", value, bundle: [("light", amount)] }
   })
 
-  bundles.pick([Good { name: "light", quantity }], bids, step_limit: 1_000_000_000)
+  bundles.pick(lights(quantity), bids, step_limit: 1_000_000_000)
 }
 
 fn expect_list_prices(outcome: Outcome, values: [Int]) {

@@ -1,31 +1,10 @@
 // Worked examples of handing out spare goods. F bids are Film's, and N bids are News's.
 
 import bundles { Bid, Good, Outcome, Team }
-
-const film = Team { name: "Film" }
-const news = Team { name: "News" }
-
-fn one_each(names: [Str]) -> List<Good> { names.map(name => Good { name, quantity: 1 }) }
-
-fn lights(quantity: Int) -> List<Good> { [Good { name: "light", quantity }] }
-
-fn bid(name: Str, value: Int, goods: [Str], amount: Int = 1, one_of: Text? = none) -> Bid {
-  team: Text? = match name[0] {
-    'F' => "Film"
-    'N' => "News"
-    else => none
-  }
-
-  Bid { name, value, bundle: goods.map(good => (copy good, amount)), one_of, team }
-}
+import ./helpers { bid, film, lights, news, one_each, team_costs, winners }
 
 fn pick(goods: [Good], bids: [Bid], teams: [Team] = [], steps: Int = bundles.no_limit) -> Outcome {
   bundles.pick(goods, bids, steps, teams, hand_out_spares: true)
-}
-
-// Each winner's name and its own cost.
-fn winners(outcome: Outcome) -> List<(Text, Int?)> {
-  outcome.winners.map(winner => (winner.name, winner.cost_to_others))
 }
 
 test "a bid of 0 gets a spare good, but only if the caller asks" {
@@ -134,13 +113,13 @@ fn pick_too_soon(light_count: Int, others: [Bid]) -> Outcome {
 test "a bid of 0 that holds what a better selection needs wins, with no cost for it or its team" {
   outcome = pick_too_soon(1, [bid("N1", 0, ["light"]), bid("N2", 0, []), bid("F1", 0, ["x"], 0)])
   expect winners(outcome) == [("all", none), ("N1", none), ("N2", 0), ("F1", 0)]
-  expect outcome.statements.map(statement => statement.cost_to_others) == [0, none]
+  expect team_costs(outcome) == [0, none]
 }
 
 test "a bid of 0 costs 0 if it leaves enough for an unfinished group" {
   outcome = pick_too_soon(2, [bid("N1", 0, ["light"])])
   expect winners(outcome) == [("all", none), ("N1", 0)]
-  expect outcome.statements.map(statement => statement.cost_to_others) == [0, 0]
+  expect team_costs(outcome) == [0, 0]
 }
 
 test "a bid of 0 has no cost while its alternative might still win" {

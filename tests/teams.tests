@@ -1,43 +1,10 @@
 // Worked examples of teams. F bids are Film's, N bids are News's, and the others name no team.
 
 import bundles { Bid, Good, InputError, Outcome, Team }
-import random
-
-const film = Team { name: "Film" }
-const news = Team { name: "News" }
-
-fn one_each(names: [Str]) -> List<Good> { names.map(name => Good { name, quantity: 1 }) }
-
-fn bid(name: Str, value: Int, goods: [Str], one_of: Text? = none) -> Bid {
-  team: Text? = match name[0] {
-    'F' => "Film"
-    'N' => "News"
-    else => none
-  }
-
-  Bid { name, value, bundle: goods.map(good => (copy good, 1)), one_of, team }
-}
+import ./helpers { bid, film, hard_group, news, one_each, summaries, team_costs, winners }
 
 fn camera_bids() -> List<Bid> {
   [bid("F1", 500, ["camera"]), bid("F2", 400, ["camera"]), bid("N1", 100, ["camera"])]
-}
-
-// Each winner's name and its own cost.
-fn winners(outcome: Outcome) -> List<(Text, Int?)> {
-  outcome.winners.map(winner => (winner.name, winner.cost_to_others))
-}
-
-// Each team's name, its winners, their value and what they hold.
-fn summaries(outcome: Outcome) -> List<Text> {
-  outcome.statements.map(statement => {
-    names = statement.winners.map(winner => winner.name).join(" ")
-    held = statement.holdings.map((good, amount) => "{amount} {good}").join(", ")
-    "{statement.name}: [{names}] {statement.value} [{held}]"
-  })
-}
-
-fn team_costs(outcome: Outcome) -> List<Int?> {
-  outcome.statements.map(statement => statement.cost_to_others)
 }
 
 test "a team isn't charged for outbidding itself" {
@@ -89,18 +56,14 @@ test "a limit holds however few the steps are" {
   }
 }
 
-fn for_cameras(name: Str, value: Int, amount: Int, one_of: Text? = none) -> Bid {
-  Bid { ..bid(name, value, [], one_of), bundle: [("camera", amount)] }
-}
-
 test "a team's winners share its quota, which reserves nothing" {
   bids = [
-    for_cameras("F1", 2000, 4),
-    for_cameras("F2", 600, 2),
-    for_cameras("F3", 500, 2, "a"),
-    for_cameras("F4", 300, 1, "a"),
-    for_cameras("N1", 250, 3),
-    for_cameras("N2", 40, 1),
+    bid("F1", 2000, ["camera"], 4),
+    bid("F2", 600, ["camera"], 2),
+    bid("F3", 500, ["camera"], 2, one_of: "a"),
+    bid("F4", 300, ["camera"], 1, one_of: "a"),
+    bid("N1", 250, ["camera"], 3),
+    bid("N2", 40, ["camera"], 1),
   ]
 
   teams = [Team { ..film, quotas: [("camera", 3)] }, news]
@@ -145,14 +108,7 @@ test "neither a team nor a limit that it can't exceed joins its sites" {
 
 // Runs the pair of bids and these others beside a group that's too hard to settle.
 fn pick_beside_hard_group(others: [Bid]) -> Outcome {
-  var rng = random.new(1)
-  goods = List.filled_by(40, i => Good { name: "g{i}", quantity: 1 })
-  hard = List.filled_by(200, i => Bid {
-    name: "b{i}",
-    value: rng.between(900, 1000),
-    bundle: rng.sample(goods, 4).map(good => (good.name, 1)),
-  })
-
+  (goods, hard) = hard_group()
   teams = [Team { ..film, quotas: [("g1", 0)] }, news]
   bundles.pick(goods + one_each(["camera", "drone"]), hard + pair_bids() + others, 200_000, teams)
 }
@@ -171,10 +127,10 @@ test "a bid that could never win doesn't withhold its team's cost" {
 
 test "a group's teams all get their costs before any of its winners does" {
   bids = [
-    for_cameras("X", 9, 1),
-    for_cameras("F1", 8, 1),
-    for_cameras("N1", 7, 1),
-    for_cameras("Y", 6, 1),
+    bid("X", 9, ["camera"], 1),
+    bid("F1", 8, ["camera"], 1),
+    bid("N1", 7, ["camera"], 1),
+    bid("Y", 6, ["camera"], 1),
   ]
   var were_teams_ahead = false
   for step_limit in 0..500 {
@@ -227,8 +183,11 @@ test "a bid has to name a listed team exactly" {
 
 test "alternatives have to name the same team, or all name none" {
   first = each(0, 1)
-  (f1, f2, n1) = (bid("F1", 5, [], "a"), bid("F2", 4, [], "a"), bid("N1", 0, [], "a"))
-  (x, y) = (bid("X", 3, [], "a"), bid("Y", 2, [], "a"))
+  f1 = bid("F1", 5, [], one_of: "a")
+  f2 = bid("F2", 4, [], one_of: "a")
+  n1 = bid("N1", 0, [], one_of: "a")
+  x = bid("X", 3, [], one_of: "a")
+  y = bid("Y", 2, [], one_of: "a")
   expect refusal([f1, f2], [film, news]) is none and refusal([x, y], [film, news]) is none
   for pair in [[f1, n1], [f1, x]] {
     expect refusal([pair[first], pair[1 - first]], [film, news])
