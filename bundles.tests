@@ -1,4 +1,4 @@
-import ./tests/helpers { bid, hard_group, one_each, winner_costs, winner_names }
+import ./tests/helpers { bid, hard_group, one_each, winner_costs, winner_names, winners }
 
 test "two smaller bids beat the highest one, and its other goods go unused" {
   bids = [bid("all", 10, ["x", "y", "z"]), bid("left", 6, ["x"]), bid("right", 5, ["y"])]
@@ -15,6 +15,18 @@ test "only one alternative wins, even if there's enough for both" {
 test "a label isn't confused with a good of the same name" {
   bids = [bid("a", 4, ["x"]), bid("b", 6, ["y"], one_of: "x")]
   expect winner_names(pick(one_each(["x", "y"]), bids)) == ["a", "b"]
+}
+
+test "labels that differ only in case are different labels" {
+  bids = [
+    bid("A", 500, ["camera"], one_of: "Nature"),
+    bid("B", 400, ["drone"], one_of: "nature"),
+    bid("C", 450, ["camera"], one_of: "nature"),
+  ]
+
+  picked = pick(one_each(["camera", "drone"]), bids, step_limit: 1_000_000_000)
+  expect picked.is_best() and picked.value == 900
+  expect winners(picked) == [("A", 50), ("B", 0)]
 }
 
 fn pick_labeled(a: Text?, b: Text?) -> Outcome {

@@ -1,7 +1,7 @@
 // Auctions of one good that bounds from prices alone can't settle.
 
-import bundles { Bid, Good, Outcome }
-import ./helpers { lights }
+import bundles { Bid, Good, Outcome, Team }
+import ./helpers { bid, film, lights, news, team_costs, winner_names }
 
 // Each request is a value and a number of lights.
 fn pick_lights(quantity: Int, requests: [(Int, Int)]) -> Outcome {
@@ -29,6 +29,36 @@ test "standard requests for 7 and for 5 are settled" {
   outcome = pick_lights(100, List.filled(30, (710, 7)) + List.filled(30, (500, 5)))
   expect outcome.value == 10_100
   expect_list_prices(outcome, List.filled(10, 710) + List.filled(6, 500))
+}
+
+// Film makes 30 bids of 710 for 7 lights, and News makes 30 of 500 for 5.
+fn sevens_and_fives() -> List<Bid> {
+  List.filled_by(30, i => bid("F{i}", 710, ["light"], 7))
+    + List.filled_by(30, i => bid("N{i}", 500, ["light"], 5))
+}
+
+// The value of each team's winners, and how many lights they hold.
+fn team_totals(outcome: Outcome) -> List<(Int, Int)> {
+  outcome.statements.map(statement => (statement.value, statement.holdings["light"]))
+}
+
+test "teams that make standard requests get their costs" {
+  outcome = bundles.pick(lights(100), sevens_and_fives(), 1_000_000_000, [film, news])
+  expect outcome.value == 10_100
+  expect_list_prices(outcome, List.filled(10, 710) + List.filled(6, 500))
+  expect team_totals(outcome) == [(7100, 70), (3000, 30)]
+  expect team_costs(outcome) == [7000, 2840]
+}
+
+test "standard requests are settled when only their quota is scarce, and the rest is spare" {
+  requests = sevens_and_fives() + [bid("S1", 0, ["light"])]
+  bids = requests.map(each => Bid { ..each, team: "Film" }) + [bid("S2", 0, ["light"], 900)]
+  teams = [Team { ..film, quotas: [("light", 100)] }]
+  outcome = bundles.pick(lights(1000), bids, 1_000_000_000, teams, hand_out_spares: true)
+  expect outcome.value == 10_100 and winner_names(outcome).last() == "S2"
+  expect_list_prices(outcome, List.filled(10, 710) + List.filled(6, 500) + [0])
+  expect team_totals(outcome) == [(10_100, 100)]
+  expect team_costs(outcome) == [0]
 }
 
 // These want 1, 2, … 100 lights, and all but the first are worth 100.

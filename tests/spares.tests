@@ -60,6 +60,19 @@ test "a good that a bid of 0 names twice counts twice, and an empty bundle fits"
   expect winners(outcome) == [("S2", 0)] and outcome.unused["light"] == 3
 }
 
+test "an empty label is refused even on a bid of 0, or on one that could never win" {
+  blank = each(bid("S", 0, ["camera"], one_of: ""), bid("S", 900, ["camera"], 2, one_of: ""))
+  bids = [bid("A", 500, ["camera"]), blank]
+  hand_out_spares = each(false, true)
+  expect bundles.pick(
+    one_each(["camera"]),
+    bids,
+    1_000_000_000,
+    [],
+    hand_out_spares,
+  ) fails :empty_label("S")
+}
+
 test "a bid of 0 is passed over if one of its alternatives has won" {
   bids = [
     bid("A2", 0, ["light"], one_of: "A"),

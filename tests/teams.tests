@@ -74,6 +74,35 @@ test "a team's winners share its quota, which reserves nothing" {
   expect team_costs(outcome) == [250, 0]
 }
 
+test "a good that a bundle names twice counts twice toward a quota" {
+  bids = [
+    Bid { name: "F1", value: 900, bundle: [("camera", 2), ("camera", 2)], team: "Film" },
+    Bid { name: "F2", value: 400, bundle: [("camera", 1), ("camera", 2)], team: "Film" },
+    bid("X", 100, ["camera"], 3),
+  ]
+
+  teams = [Team { ..film, quotas: [("camera", 3)] }]
+  outcome = bundles.pick([Good { name: "camera", quantity: 5 }], bids, 1_000_000_000, teams)
+  expect outcome.is_best() and winners(outcome) == [("F2", 100)] and outcome.unused["camera"] == 2
+  expect summaries(outcome) == ["Film: [F2] 400 [3 camera]"]
+  expect team_costs(outcome) == [100]
+}
+
+test "a team, a bid, a label and a good may all have the same name" {
+  goods = [Good { name: "camera", quantity: 2 }, Good { name: "drone", quantity: 1 }]
+  bids = [
+    Bid { name: "camera", value: 500, bundle: [("camera", 2)], one_of: "camera", team: "camera" },
+    Bid { name: "B", value: 400, bundle: [("drone", 1)], team: "camera" },
+    bid("X", 50, ["camera"]),
+  ]
+
+  outcome = bundles.pick(goods, bids, 1_000_000_000, [Team { name: "camera", limit: 1 }])
+  expect outcome.is_best() and winners(outcome) == [("camera", 450)]
+  expect outcome.unused == Map.of_pairs([("camera", 0), ("drone", 1)])
+  expect summaries(outcome) == ["camera: [camera] 500 [2 camera]"]
+  expect team_costs(outcome) == [50]
+}
+
 test "an empty bundle counts as a win, and a team with a limit of 0 wins nothing" {
   bids = [
     bid("F1", 500, ["camera"]),
