@@ -8,7 +8,7 @@ test "two smaller bids beat the highest one, and its other goods go unused" {
 }
 
 test "only one alternative wins, even if there's enough for both" {
-  bids = [bid("first", 4, ["x"], one_of: "team"), bid("second", 6, ["y"], one_of: "team")]
+  bids = [bid("first", 4, ["x"], one_of: "either"), bid("second", 6, ["y"], one_of: "either")]
   expect winner_names(pick(one_each(["x", "y"]), bids)) == ["second"]
 }
 
@@ -97,32 +97,33 @@ test "in a tie, the winner costs its whole bid" {
   expect winner_costs(pick(one_each(["x"]), [bid("a", 5, ["x"]), bid("b", 5, ["x"])])) == [5]
 }
 
-test "a team's own second choice isn't a cost to others" {
+test "a winner's own alternative isn't a cost to others" {
   bids = [
-    bid("first", 10, ["x"], one_of: "team"),
-    bid("second", 8, ["y"], one_of: "team"),
+    bid("first", 10, ["x"], one_of: "either"),
+    bid("second", 8, ["y"], one_of: "either"),
     bid("rival", 1, ["x"]),
   ]
   picked = pick(one_each(["x", "y"]), bids)
   expect winner_names(picked) == ["first"] and winner_costs(picked) == [1]
 }
 
-test "pushing a team to its second choice costs it the difference" {
+test "pushing a bidder to its second choice costs it the difference" {
   bids = [
-    bid("first", 10, ["x"], one_of: "team"),
-    bid("second", 8, ["y"], one_of: "team"),
+    bid("first", 10, ["x"], one_of: "either"),
+    bid("second", 8, ["y"], one_of: "either"),
     bid("rival", 7, ["x"]),
   ]
   picked = pick(one_each(["x", "y"]), bids)
   expect winner_names(picked) == ["second", "rival"] and winner_costs(picked) == [0, 2]
 }
 
-// At each site, three teams clash in pairs. Each team would take a badge with either of its bids.
-test "a badge for every team doesn't tie unrelated sites together" {
+// At each site, three bidders clash in pairs. Each bidder would take a badge with either of its
+// bids.
+test "a badge for every bidder doesn't tie unrelated sites together" {
   var goods: List<Good> = [Good { name: "badge", quantity: 90 }], bids = List<Bid>()
   for site in 0..30 {
-    for team in 0..3 {
-      (own, next) = ("{site}.{team}", "{site}.{(team + 1) % 3}")
+    for bidder in 0..3 {
+      (own, next) = ("{site}.{bidder}", "{site}.{(bidder + 1) % 3}")
       goods.push(Good { name: own, quantity: 1 })
       bids.push(bid("first {own}", 10, [own, next, "badge"], one_of: own))
       bids.push(bid("second {own}", 1, ["badge"], one_of: own))

@@ -269,7 +269,7 @@ fn Contest.report_teams(self, edit all: List<Int?>) {
     if @market.offers[index].team is some(team) and not @team_costs.has(team) { all[team] = none }
   }
 
-  // Until the winners are settled, a team's losing offers might still win.
+  // Until the main search has finished, a team's losing offers might still win.
   if @main.is_finished() { return }
   spec searched = all
   for at, offer in @market.offers {

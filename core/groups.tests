@@ -26,7 +26,7 @@ test "a chain of shared goods makes one group" {
 }
 
 test "alternatives are in one group, though they share no good" {
-  expect grouped([(["x"], "team"), (["y"], "other"), (["z"], "team")]) == [[0, 2], [1]]
+  expect grouped([(["x"], "either"), (["y"], "other"), (["z"], "either")]) == [[0, 2], [1]]
 }
 
 test "a good links bids only if there isn't enough of it" {

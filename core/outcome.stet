@@ -1,4 +1,4 @@
-// Hands out the goods to the bids that were chosen. This works from the caller's own goods and
+// Awards the goods to the bids that were chosen. This works from the caller's own goods and
 // bids and takes nothing on trust from the search, so a bug there can't overcommit anything.
 
 import ./auction { Bid, Good, Team, amount_of }
@@ -80,7 +80,7 @@ pub fn award(
     :won(cost_to_others) = verdicts[position] else continue
     if cost_to_others is some(cost) and not (0 <= cost <= bid.value) { return none }
     if bid.one_of is some(label) and not served.add(label) { return none }
-    if not hand_out(edit unused, bid) { return none }
+    if not take_bundle(edit unused, bid) { return none }
 
     winners.push(Winner { position, name: bid.name, value: bid.value, cost_to_others })
   }
@@ -91,7 +91,7 @@ pub fn award(
 }
 
 // Returns false, with only part of the bundle taken, if some good runs out.
-fn hand_out(edit unused: Map<Text, Int>, bid: Bid) -> Bool {
+fn take_bundle(edit unused: Map<Text, Int>, bid: Bid) -> Bool {
   claim if result {
     every good, before in old unused {
       unused.get(good) is some(left)

@@ -1,9 +1,9 @@
 const stock: List<Good> = [Good { name: "lens", quantity: 3 }, Good { name: "van", quantity: 1 }]
 
 const requests: List<Bid> = [
-  Bid { name: "a", value: 5, bundle: [("lens", 1), ("lens", 1)], one_of: "team" },
+  Bid { name: "a", value: 5, bundle: [("lens", 1), ("lens", 1)], one_of: "either" },
   Bid { name: "b", value: 7, bundle: [("lens", 2)] },
-  Bid { name: "c", value: 4, bundle: [("van", 1)], one_of: "team" },
+  Bid { name: "c", value: 4, bundle: [("van", 1)], one_of: "either" },
 ]
 
 test "winners take their whole bundles, and the rest is unused" {

@@ -196,7 +196,7 @@ fn Search.advance_by_branches(edit self, market: Market, room: Size) -> Int {
     @relaxation.restrict(open, @choices.left)
     @pricing = open
   } else if not (@looks_promising() and @relaxation.improve()) {
-    @settle(market)
+    @bound_and_split(market)
   }
 
   1 + market.offers.size + @relaxation.pivot_steps()
@@ -208,7 +208,7 @@ pub fn Search.wind_up(edit self, market: Market) {
   claim @is_sound(market) and @absent is none and market.is_filled_by(@best)
 
   // Prices that were only partly worked out still give a far better bound than none.
-  @settle(market)
+  @bound_and_split(market)
   @top_up(market)
 }
 
@@ -232,7 +232,7 @@ fn Search.looks_promising(self) -> Bool {
 
 // If the current branch is being priced, this bounds it by the prices so far, and splits it unless
 // that rules it out.
-fn Search.settle(edit self, market: Market) {
+fn Search.bound_and_split(edit self, market: Market) {
   proved require @is_sound(market)
   claim @is_sound(market) and @absent == old @absent and @pricing is none
 

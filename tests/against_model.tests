@@ -168,14 +168,15 @@ test "wherever the steps run out, no loser above 0 could join the winners above 
   }
 }
 
-// If the cable joined two groups, or was searched at all, the same steps wouldn't get as far.
-test "a good with enough for each team's largest request changes nothing, at any step limit" {
+// A set of alternatives wins at most once, so the cable can't run out. If it joined two groups, or
+// was searched at all, the same steps wouldn't get as far.
+test "a good with enough for each set's largest request changes nothing, at any step limit" {
   seed = each(0..60)
   (goods, bids) = crowded_auction(seed, 1000, 1)
   var rng = random.new(seed), cabled = copy bids, largest = Map<Text, Int>()
   for edit bid in cabled {
-    (team, amount) = (bid.one_of else bid.name, rng.below(4))
-    largest[team] = max(largest.get(team) else 0, amount)
+    (set, amount) = (bid.one_of else bid.name, rng.below(4))
+    largest[set] = max(largest.get(set) else 0, amount)
     bid.bundle.push(("cable", amount))
   }
 

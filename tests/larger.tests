@@ -34,13 +34,13 @@ fn expect_agreement(goods: [Good], bids: [Bid], best_value: fn([Bid]) -> Int) {
   expect stopped_in_search and stopped_in_costs
 }
 
-// Fills in a table of the best value for each amount of two goods, a team at a time. Each bundle
-// lists both goods in order, and each team's bids are next to each other.
+// Fills in a table of the best value for each amount of two goods, a set of alternatives at a time.
+// Each bundle lists both goods in order, and each set's bids are next to each other.
 fn best_by_table(bids: [Bid], rows: Int, columns: Int) -> Int {
   var best = List.filled(rows + 1, List.filled(columns + 1, 0))
-  for team in bids.chunks_by(bid => bid.one_of) {
+  for set in bids.chunks_by(bid => bid.one_of) {
     before = copy best
-    for bid in team {
+    for bid in set {
       (down, across) = (bid.bundle[0].1, bid.bundle[1].1)
       for row in down..=rows {
         for column in across..=columns {
@@ -54,27 +54,27 @@ fn best_by_table(bids: [Bid], rows: Int, columns: Int) -> Int {
   best[rows][columns]
 }
 
-test "teams with alternatives share two pools" {
+test "bidders with alternatives share two pools" {
   var rng = random.new(each(0..6))
   unit = each(1, 1_000_000_000_000)
   goods = [Good { name: "cores", quantity: 37 }, Good { name: "memory", quantity: 29 }]
   bids = List.filled_by(60, i => {
     (cores, memory) = (rng.between(0, 8), rng.between(0, 6))
     value = (cores + memory) * rng.between(8, 12) * unit + rng.below(5)
-    Bid { name: "b{i}", value, bundle: [("cores", cores), ("memory", memory)], one_of: "t{i / 3}" }
+    Bid { name: "b{i}", value, bundle: [("cores", cores), ("memory", memory)], one_of: "s{i / 3}" }
   })
 
   expect_agreement(goods, bids, some_bids => best_by_table(some_bids, 37, 29))
 }
 
-// Prices can't settle these, so the steps run out before, during and after a table. The teams have
-// one bid each, and so no alternatives.
+// Prices can't settle these, so the steps run out before, during and after a table. Each bid has a
+// label of its own, and so no alternatives.
 test "requests of about equal worth share one pool" {
   var rng = random.new(each(0..6))
   goods = [Good { name: "cores", quantity: 0 }, Good { name: "memory", quantity: 250 }]
   bids = List.filled_by(50, i => {
     bundle: List<(Text, Int)> = [("cores", 0), ("memory", rng.between(1, 20))]
-    Bid { name: "b{i}", value: rng.between(100, 110), bundle, one_of: "t{i}" }
+    Bid { name: "b{i}", value: rng.between(100, 110), bundle, one_of: "s{i}" }
   })
 
   expect_agreement(goods, bids, some_bids => best_by_table(some_bids, 0, 250))
@@ -113,7 +113,7 @@ test "bids for runs of hours share one machine" {
 
 // Each site has two pools of its own, so there's a group for each, and they finish at different
 // times. A cost from a finished site has to be exact while the others are still being searched.
-test "teams at four sites of different sizes share the steps" {
+test "bidders at four sites of different sizes share the steps" {
   var rng = random.new(each(0..4)), goods = List<Good>(), bids = List<Bid>()
   for site in 0..4 {
     goods.push(Good { name: "cores {site}", quantity: 17 })
@@ -124,7 +124,7 @@ test "teams at four sites of different sizes share the steps" {
         name: "b{site}.{i}",
         value: (cores + memory) * rng.between(8, 12) + rng.below(5),
         bundle: [("cores {site}", cores), ("memory {site}", memory)],
-        one_of: "t{site}.{i / 3}",
+        one_of: "s{site}.{i / 3}",
       })
     }
   }

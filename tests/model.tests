@@ -91,8 +91,8 @@ expect best_value(
   [Good { name: "x", quantity: 2 }],
   [
     Bid { name: "a", value: 5, bundle: [("x", 2)] },
-    Bid { name: "b", value: 3, bundle: [("x", 1)], one_of: "team" },
-    Bid { name: "c", value: 4, bundle: [("x", 1)], one_of: "team" },
+    Bid { name: "b", value: 3, bundle: [("x", 1)], one_of: "either" },
+    Bid { name: "c", value: 4, bundle: [("x", 1)], one_of: "either" },
     Bid { name: "d", value: 2, bundle: [("x", 1)] },
   ],
 ) == 6
