@@ -221,7 +221,6 @@ of bids that could win together, given the goods, the alternatives, and every li
 - Each listed team has a statement, in order. It has just the team's winners, in order, their total,
   and what they hold of each good, with no zeros.
 - Unless all the steps were used, `is_best()` is true and every cost of both kinds is given.
-- If any selection is worth more than 0, there's a winner.
 - No losing bid above 0 could join the winners above 0. It lacks goods, has a winning alternative,
   or would break its team's limit or a quota.
 - Without `hand_out_spares`, a bid of 0 never wins. With it, one wins exactly when it could join the

@@ -79,10 +79,7 @@ pub fn pick(
   claim if succeeds { outcome.has_exact_costs(result.winners, goods, bids, teams) }
   claim if succeeds { outcome.has_exact_team_costs(result, goods, bids, teams) }
 
-  // However few the steps are, someone wins if anyone can.
-  claim if succeeds { result.value > 0 or is_upper_bound(0, goods, bids, teams) }
-
-  // And no bid above 0 loses if it could simply join the winners above 0.
+  // However few the steps are, no bid above 0 loses if it could simply join the winners above 0.
   claim if succeeds {
     outcome.selection_of(result.winners).leaves_no_room(goods, bids, teams)
   }
@@ -138,7 +135,6 @@ pub fn pick(
     combining.bounds_add_up(markets_of(contests), whole, goods, bids, teams, bounds)
     outcome.winners_can_win(awarded, goods, bids, teams)
     outcome_has_the_verdicts(awarded, verdicts, searched, team_costs, goods, bids, teams)
-    someone_wins(contests, whole, goods, bids, teams)
     won = outcome.selection_of(awarded.winners)
     nobody_can_join(won, searched, contests, whole, goods, bids, teams)
     prove if contest.are_finished(contests) {

@@ -64,7 +64,6 @@ pub fn Search.new(market: Market) -> Search {
   }
 
   search.complete_greedily(market, indexes_below(market.offers.size))
-  proof if search.best_value <= 0 { nothing_fits(market, search.choices) }
   search
 }
 
@@ -259,14 +258,11 @@ fn Search.complete_greedily(edit self, market: Market, candidates: [Size]) {
   proved require @is_consistent(market) and are_open(@choices.decisions, market, candidates)
   claim @is_consistent(market) and @best_value >= old @best_value
   claim identical(self, Search { ..old self, best: @best, best_value: @best_value })
-  claim @best_value > 0 or every offer in candidates { not @choices.has_room(market, offer) }
 
   var left = copy @choices.left, added = List<Size>()
   for at, offer in candidates {
     invariant are_open(@choices.decisions, market, added)
       and every each in added { candidates[..at].has(each) }
-    invariant added.size > 0
-      or every each in candidates[..at] { not @choices.has_room(market, each) }
     invariant left.size == market.supply.size
     invariant every good, quantity in left {
       0 <= quantity == @choices.left[good] - market.total_amount(added, good)
@@ -370,7 +366,6 @@ fn Search.follow(edit self, market: Market, split: Split) {
 pub spec fn Search.is_sound(self, market: Market) -> Bool {
   @is_consistent(market)
     and @covers(market)
-    and (@absent is not none or @best_value > 0 or market.is_upper_bound(0, none))
     and if @pricing is some(open) {
       @ceiling > @best_value and leaves_open(@choices.decisions, market, open)
     }

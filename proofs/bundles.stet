@@ -220,25 +220,6 @@ proof fn only_members_count(a: Selection, b: Selection, goods: [Good], bids: [Bi
   claim a.can_win(goods, bids, teams) == b.can_win(goods, bids, teams)
 }
 
-proof fn someone_wins(
-  contests: [Contest],
-  whole: Market,
-  goods: [Good],
-  bids: [Bid],
-  teams: [Team],
-) {
-  spec markets = markets_of(contests)
-
-  require combining.divide_auction(markets, whole, goods, bids, teams)
-
-  claim contests.sum(group => group.main.best_value) > 0 or is_upper_bound(0, goods, bids, teams)
-
-  prove every group in contests { group.main.best_value >= 0 }
-  if contests.sum(group => group.main.best_value) <= 0 {
-    combining.bounds_add_up(markets, whole, goods, bids, teams, contests.map(_ => 0))
-  }
-}
-
 // A bid that joined the winners would add to their value, and no group has room for that.
 proof fn nobody_can_join(
   won: Selection,

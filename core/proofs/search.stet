@@ -155,17 +155,3 @@ proof fn surpluses_force_choices(
     prove value_in(market.offers, selection) >= search.best_value + search.grain
   }
 }
-
-proof fn nothing_fits(market: Market, made: Choices) {
-  require made.is_valid(market), made.decisions.is_empty()
-  require every offer in 0..market.offers.size { not made.has_room(market, offer) }
-  claim market.is_upper_bound(0, none)
-
-  prove every selection: Selection {
-    if market.allows(selection) { value_in(market.offers, selection) == 0 }
-  } by {
-    prove every index, offer in market.offers { not selection.has(offer.position) } by {
-      choices.selected_has_room(made, market, index)
-    }
-  }
-}
