@@ -97,7 +97,8 @@ fn group_labels(whole: Market, scarce: [Bool]) -> List<Size> {
   links.labels(whole.offers.size)
 }
 
-// The market of just these offers, in which their scarce goods are numbered afresh.
+// The market of just these offers, in which their scarce goods are numbered afresh. They go in the
+// order that the offers list them, which `knapsack.real_good` relies on.
 fn group_of(whole: Market, indexes: [Size], scarce: [Bool]) -> Market {
   proved require can_be_group(whole, indexes, scarce)
   claim is_group_of(result, whole, indexes, scarce)

@@ -9,23 +9,28 @@ import ./selection { Selection }
 // A table may take as much memory as the branches that it replaces.
 const most_bytes = 1 << 26
 
+// A group's first good is never an implied one. That's because an offer lists an implied good after
+// the one that implies it, and `groups.split` numbers goods in the order that offers list them. It
+// can't keep just the implied good, since that's only scarce if the other is.
+pub const real_good = 0
+
 pub data Packing { offers: List<Size>, value: Int }
 
 // The steps that the market's table takes. Returns none if its offers compete for more than one
-// good, or the table would be too large.
+// real good, or the table would be too large.
 pub fn steps_for(market: Market) -> Int? {
   claim result is none or market.supply.size > 0
 
   if market.supply.size - market.implied_count != 1 { return none }
 
   // For each amount there's an Int, and a flag for each offer.
-  if market.supply[0] >= most_bytes / (8 + market.offers.size) { return none }
-  market.offers.size * (market.supply[0] + 1)
+  if market.supply[real_good] >= most_bytes / (8 + market.offers.size) { return none }
+  market.offers.size * (market.supply[real_good] + 1)
 }
 
-// The most valuable of the `open` offers that fit in this much of the first good.
+// The most valuable of the `open` offers that fit in this much of the real good.
 pub fn pack(offers: [Offer], open: [Size], quantity: Int) -> Packing {
-  proved require quantity >= 0, every offer in offers { amount_in(offer.needs, 0) >= 0 }
+  proved require quantity >= 0, every offer in offers { amount_in(offer.needs, real_good) >= 0 }
   proved require are_distinct(open)
   claim is_bound(result.value, offers, open, quantity)
   claim are_distinct(result.offers) and every index in result.offers { open.has(index) }
@@ -35,7 +40,7 @@ pub fn pack(offers: [Offer], open: [Size], quantity: Int) -> Packing {
     invariant most.size == quantity + 1 and are_bounds(most, offers, open[..at])
 
     spec before = most
-    rows.push(consider(edit most, first_amount(offers[index]), offers[index].value))
+    rows.push(consider(edit most, real_amount(offers[index]), offers[index].value))
     proof bounds_extend(most, before, offers, open[..at], index)
   }
 
@@ -45,7 +50,7 @@ pub fn pack(offers: [Offer], open: [Size], quantity: Int) -> Packing {
 
     if not rows[at][left] { continue }
     taken.push(index)
-    left -= first_amount(offers[index])
+    left -= real_amount(offers[index])
   }
 
   Packing { offers: taken, value: most[quantity] }
@@ -67,16 +72,16 @@ fn consider(edit most: List<Int>, amount: Int, value: Int) -> List<Bool> {
   is_taken
 }
 
-fn first_amount(offer: Offer) -> Int {
-  claim result == amount_in(offer.needs, 0)
+fn real_amount(offer: Offer) -> Int {
+  claim result == amount_in(offer.needs, real_good)
 
-  offer.needs.sum(need => if need.good == 0 { need.amount } else { 0 })
+  offer.needs.sum(need => if need.good == real_good { need.amount } else { 0 })
 }
 
 // No selection of these offers that fits in this much of the good is worth more than the bound.
 pub spec fn is_bound(bound: Int, offers: [Offer], indexes: [Size], room: Int) -> Bool {
   every selection: Selection {
-    if demand_from(offers, indexes, selection, 0) <= room {
+    if demand_from(offers, indexes, selection, real_good) <= room {
       value_from(offers, indexes, selection) <= bound
     }
   }

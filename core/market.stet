@@ -34,7 +34,8 @@ pub data Market {
   supply: List<Int>,
   offers: List<Offer>,
 
-  // How many of the goods are just another one counted in lots. Before a split, they come last.
+  // How many of the goods are implied, which means that they're just a real one counted in lots.
+  // rounding.stet adds them. Before a split, they come last.
   implied_count: Size = 0,
 }
 

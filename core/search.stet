@@ -3,8 +3,7 @@
 // The search works in small pieces and doesn't recurse, so it can stop at any point and its depth
 // has no limit. It names offers by their indexes, and every call has to be given the same market.
 //
-// Where there's only one good, a search that has taken as many steps as a table would goes over to
-// the table. So it takes at most about twice as many as the quicker of the two methods.
+// Where there's only one good, a long search is finished by a table. phase.stet says when.
 
 part proofs/search
 
@@ -17,6 +16,7 @@ import ./market {
   Market, Party, granted_is_selection, indexes_below, is_selected, selected_value, value_from,
   value_in,
 }
+import ./phase { Phase }
 import ./relaxation { Relaxation }
 import ./selection { Selection }
 import ./sums
@@ -46,6 +46,7 @@ pub type Search {
   // The party that doesn't take part, if there is one.
   pub readonly absent: Party? = none,
 
+  // This decides the search's phase.
   steps_taken: Int = 0,
 }
 
@@ -145,36 +146,34 @@ pub fn Search.advance(edit self, market: Market, room: Size) -> Int {
   proved require @is_sound(market)
   claim @is_sound(market) and @absent == old @absent
 
-  steps = if knapsack.steps_for(market) is some(table_steps) and @steps_taken >= table_steps {
-    @advance_by_table(market, table_steps)
-  } else {
-    @advance_by_branches(market, room)
+  steps = match Phase.after(@steps_taken, market) {
+    :branching => @advance_by_branches(market, room)
+    :paying_for_table(row_steps) => row_steps
+    :filling_table => @finish_by_table(market)
   }
 
   @steps_taken += steps
   steps
 }
 
-// The table's steps are counted a row at a time, and only then is it filled in, all at once. That
-// way it can't take other groups' shares of the steps, and a group that's waiting holds no table.
-fn Search.advance_by_table(edit self, market: Market, table_steps: Int) -> Int {
+// Drops every branch, and finishes the search with the table's best offers. Returns the steps that
+// this takes beside the table's own, which have been paid for.
+fn Search.finish_by_table(edit self, market: Market) -> Int {
   proved require @is_sound(market) and market.supply.size > 0
   claim @is_sound(market) and @absent == old @absent
-
-  if @steps_taken < 2 * table_steps { return table_steps / market.offers.size }
 
   @agenda = Agenda()
   @pricing = none
   @choices = first_choices(market, @absent)
   open = @choices.open_offers(market)
-  packing = knapsack.pack(market.offers, open, @choices.left[0])
+  packing = knapsack.pack(market.offers, open, @choices.left[knapsack.real_good])
   proof packing_bounds_branch(market, @choices, open, packing.value)
   @ceiling = @choices.value + packing.value
 
+  // The table looked at one good, and this tests its offers against them all. Any others are only
+  // that good counted in lots (see rounding.stet), so every offer fits, and they reach the ceiling.
   @complete_greedily(market, packing.offers)
-  if not @is_finished() {
-    panic("offers that fit in a good didn't fit in one that it implies")
-  }
+  if not @is_finished() { panic("the table's offers couldn't all be granted") }
 
   market.size()
 }

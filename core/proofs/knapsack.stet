@@ -18,15 +18,15 @@ spec fn is_raised(most: [Int], before: [Int], amount: Int, value: Int) -> Bool {
 
 // A selection either leaves the new offer out, or has it and fits the rest in what it leaves.
 proof fn bounds_extend(most: [Int], before: [Int], offers: [Offer], done: [Size], index: Size) {
-  require index < offers.size, every offer in offers { amount_in(offer.needs, 0) >= 0 }
+  require index < offers.size, every offer in offers { amount_in(offer.needs, real_good) >= 0 }
 
-  spec amount = amount_in(offers[index].needs, 0)
+  spec amount = amount_in(offers[index].needs, real_good)
 
   require are_bounds(before, offers, done), is_raised(most, before, amount, offers[index].value)
 
   claim are_bounds(most, offers, done + [index])
 
-  prove every selection: Selection { demand_from(offers, done, selection, 0) >= 0 }
+  prove every selection: Selection { demand_from(offers, done, selection, real_good) >= 0 }
   prove every room, bound in most { is_bound(bound, offers, done + [index], room) } by {
     prove is_bound(before[room], offers, done, room)
     prove if room >= amount { is_bound(before[room - amount], offers, done, room - amount) }

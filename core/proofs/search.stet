@@ -113,7 +113,8 @@ proof fn appraisal_bounds_branch(
 
 proof fn packing_bounds_branch(market: Market, made: Choices, open: [Size], most: Int) {
   require made.is_valid(market), leaves_open(made.decisions, market, open)
-  require market.supply.size > 0, knapsack.is_bound(most, market.offers, open, made.left[0])
+  require market.supply.size > 0,
+    knapsack.is_bound(most, market.offers, open, made.left[knapsack.real_good])
   claim every selection: Selection {
     if market.allows(selection) and follows(selection, market, made.decisions) {
       value_in(market.offers, selection) <= made.value + most
