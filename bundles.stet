@@ -9,11 +9,11 @@ import ./core/caps { caps_of }
 import ./core/combining
 import ./core/contest { Contest }
 import ./core/groups
+import ./core/main_search
 import ./core/market { Market, has_position, has_team, value_in }
 import ./core/outcome { Verdict, chosen_in }
 import ./core/plenty
 import ./core/rounding
-import ./core/search
 import ./core/selection { Selection, is_exact_cost, is_exact_team_cost, is_upper_bound, value_at }
 import ./core/spares
 import ./core/statement
@@ -138,7 +138,7 @@ pub fn pick(
     won = outcome.selection_of(awarded.winners)
     nobody_can_join(won, searched, contests, whole, goods, bids, teams)
     prove if contest.are_finished(contests) {
-      bounds.sum() == contests.sum(group => group.main.best_value)
+      bounds.sum() == contests.sum(group => group.main.best_value())
     }
   }
 

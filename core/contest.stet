@@ -1,6 +1,7 @@
 // All the searches for one group: the first finds its winners. Then one more for each team that
 // wins, and after those one for each winner, finds what the others would have got without it.
 
+import ./main_search { MainSearch }
 import ./market { Market, Offer, Party, has_position, has_team, value_in }
 import ./outcome { Verdict }
 import ./search { Search }
@@ -12,30 +13,33 @@ const default_room = 1 << 23
 
 pub type Contest {
   pub readonly market: Market,
-  pub readonly main: Search,
+  pub readonly main: MainSearch,
 
-  // The winning teams' costs that are known so far. The first `passed` of `main.best` need no more.
+  // The winning teams' costs that are known so far. The first `passed` of `main.best()` need no
+  // more.
   pub readonly team_costs: Map<Size, Int> = Map(),
   passed: Size = 0,
 
-  // The winners' costs that are known so far, in the order of `main.best`.
+  // The winners' costs that are known so far, in the order of `main.best()`.
   pub readonly costs: List<Int> = [],
 
   // The search for the next cost. It's boxed because few contests have one at the same time.
   rerun: Box<Search>? = none,
 }
   claim (@costs.is_empty() and @team_costs.is_empty() and @passed == 0) or @main.is_finished()
-  claim @main.is_sound(@market) and @main.absent is none
+  claim @main.is_sound(@market)
+  // The main search is kept for as long as a cost may have to start from it.
+  claim @main is :live(_) or @costs.size == @main.best().size
   claim if @rerun is some(rerun) {
     @main.is_finished()
       and rerun.is_sound(@market)
       and rerun.absent is some(party)
       and if party is :set(set) {
-        @passed == @main.best.size and winner_at(@market, @main, @costs.size)?.set == set
+        @passed == @main.best().size and winner_at(@market, @main, @costs.size)?.set == set
       }
   }
   // The teams' costs come first.
-  claim @costs.is_empty() or @passed == @main.best.size
+  claim @costs.is_empty() or @passed == @main.best().size
   claim every at in 0..@passed {
     winner_at(@market, @main, at) is some(winner)
       and if winner.team is some(team) { @team_costs.has(team) }
@@ -43,11 +47,11 @@ pub type Contest {
   // Each cost, and what the other winners get, add up to the most that the others could get alone.
   claim every at, cost in @costs {
     winner_at(@market, @main, at) is some(winner)
-      and @market.is_best_value(@main.best_value - winner.value + cost, :set(winner.set))
+      and @market.is_best_value(@main.best_value() - winner.value + cost, :set(winner.set))
   }
   claim every team, cost in @team_costs {
     @market.is_best_value(
-      @main.best_value - @market.team_value(@main.best, team) + cost,
+      @main.best_value() - @market.team_value(@main.best(), team) + cost,
       :team(team),
     )
   }
@@ -57,7 +61,7 @@ pub fn Contest.new(take market: Market) -> Contest {
   claim result.market.is_like(market)
 
   market.sort_by_promise()
-  Contest { main: Search(market), market }
+  Contest { main: :live(Search(market)), market }
 }
 
 // Advances the contests until they're all finished or the steps run out. They get equal shares, and
@@ -68,7 +72,7 @@ pub fn Contest.new(take market: Market) -> Contest {
 pub fn run_all(edit contests: List<Contest>, step_limit: Int, room: Size = default_room) {
   claim contests.size == old contests.size
   claim every i, contest in contests { contest.market == (old contests)[i].market }
-  claim every contest in contests { contest.market.is_filled_by(contest.main.best) }
+  claim every contest in contests { contest.market.is_filled_by(contest.main.best()) }
 
   claim before Contest.advance(_, _) { steps_taken() < step_limit }
   claim are_finished(contests) or steps_taken() >= step_limit
@@ -99,32 +103,34 @@ pub fn run_all(edit contests: List<Contest>, step_limit: Int, room: Size = defau
 
 pub fn Contest.upper_bound(self) -> Int {
   claim @market.is_upper_bound(result, none)
-  claim if @main.is_finished() { result == @main.best_value }
+  claim if @main.is_finished() { result == @main.best_value() }
 
   // Any better selection is in one of the branches that are left.
-  proof search.upper_bound_holds(@main, @market)
+  proof main_search.answer_holds(@main, @market)
   @main.upper_bound()
 }
 
 // Whether the winners are known to be the group's best.
 pub fn Contest.is_settled(self) -> Bool {
-  claim if result { @market.is_upper_bound(@main.best_value, none) }
+  claim if result { @market.is_upper_bound(@main.best_value(), none) }
   claim if @main.is_finished() { result }
 
-  @upper_bound() == @main.best_value
+  @upper_bound() == @main.best_value()
 }
 
-fn Contest.is_finished(self) -> Bool { @main.is_finished() and @costs.size == @main.best.size }
+fn Contest.is_finished(self) -> Bool { @main.is_finished() and @costs.size == @main.best().size }
 
 // Does a little more of an unfinished contest, and returns about how many steps it took.
 fn Contest.advance(edit self, room: Size) -> Int {
+  proved require not @is_finished()
   claim @market == old @market
 
-  if not @main.is_finished() { return @main.advance(@market, room) }
+  if edit @main is :live(main) and not main.is_finished() { return main.advance(@market, room) }
 
   edit rerun = @rerun else {
     party = @next_party()
-    @rerun = Box.of(@main.without(@market, party))
+    :live(main) = @main else panic("only a finished contest has a retired search")
+    @rerun = Box.of(main.without(@market, party))
     return @market.size()
   }
 
@@ -133,14 +139,14 @@ fn Contest.advance(edit self, room: Size) -> Int {
   if rerun.absent is some(:team(team)) {
     @team_costs[team] = cost_to_others(won_by(team, @market, @main), @main, rerun)
   } else {
-    winner = @market.offers[@main.best[@costs.size]]
+    winner = @market.offers[@main.best()[@costs.size]]
     @costs.push(cost_to_others(winner.value, @main, rerun))
   }
 
   @rerun = none
 
   // A finished contest is kept until every other one is done too.
-  if @is_finished() { @main.retire(@market) }
+  if @is_finished() { @main.retire(proof_only(@market)) }
   1
 }
 
@@ -149,36 +155,36 @@ fn Contest.next_party(edit self) -> Party {
   proved require @main.is_finished() and @rerun is none
   claim identical(self, Contest { ..old self, passed: @passed })
   claim if result is :set(set) {
-    @passed == @main.best.size and winner_at(@market, @main, @costs.size)?.set == set
+    @passed == @main.best().size and winner_at(@market, @main, @costs.size)?.set == set
   }
 
-  while @passed < @main.best.size {
-    winner = @market.offers[@main.best[@passed]]
+  while @passed < @main.best().size {
+    winner = @market.offers[@main.best()[@passed]]
     if winner.team is some(team) and not @team_costs.has(team) { return :team(team) }
     @passed += 1
   }
 
-  :set(@market.offers[@main.best[@costs.size]].set)
+  :set(@market.offers[@main.best()[@costs.size]].set)
 }
 
-fn won_by(team: Size, market: Market, main: Search) -> Int {
-  claim result == market.team_value(main.best, team)
+fn won_by(team: Size, market: Market, main: MainSearch) -> Int {
+  claim result == market.team_value(main.best(), team)
 
-  market.value_of(main.best.filter(index => market.offers[index].team == team))
+  market.value_of(main.best().filter(index => market.offers[index].team == team))
 }
 
 fn Contest.wind_up(edit self) {
-  claim @market == old @market and @market.is_filled_by(@main.best)
+  claim @market == old @market and @market.is_filled_by(@main.best())
   claim if (old self).main.is_finished() { identical(self, old self) }
 
-  if not @main.is_finished() { @main.wind_up(@market) }
+  if edit @main is :live(main) and not main.is_finished() { main.wind_up(@market) }
 }
 
 // What the others get without the winner, less what they get beside it.
-fn cost_to_others(winning_value: Int, with_winner: Search, without_winner: Search) -> Int {
+fn cost_to_others(winning_value: Int, with_winner: MainSearch, without_winner: Search) -> Int {
   proved require with_winner.is_finished() and without_winner.is_finished()
 
-  without_winner.best_value - (with_winner.best_value - winning_value)
+  without_winner.best_value - (with_winner.best_value() - winning_value)
 }
 
 // Returns a verdict for each of the caller's bids.
@@ -197,9 +203,9 @@ fn Contest.report(self, edit all: List<Verdict>) {
     verdict == (old all)[position] or @gives(position, verdict)
   }
 
-  claim every offer in @main.best { all.get(@market.offers[offer].position) is some(:won(_)) }
+  claim every offer in @main.best() { all.get(@market.offers[offer].position) is some(:won(_)) }
 
-  for at, offer in @main.best { all[@market.offers[offer].position] = :won(@costs.get(at)) }
+  for at, offer in @main.best() { all[@market.offers[offer].position] = :won(@costs.get(at)) }
 }
 
 // Says, for each of the caller's bids, whether a best selection might need it. Those are the
@@ -218,7 +224,7 @@ fn Contest.report_contenders(self, edit all: List<Bool>) {
   claim every position, flag in all { flag == ((old all)[position] or @has_contender(position)) }
 
   if @is_settled() {
-    for offer in @main.best { all[@market.offers[offer].position] = true }
+    for offer in @main.best() { all[@market.offers[offer].position] = true }
   } else {
     for offer in @market.offers { all[offer.position] = true }
   }
@@ -261,9 +267,9 @@ fn Contest.report_teams(self, edit all: List<Int?>) {
   }
 
   spec added = all
-  for at, index in @main.best {
+  for at, index in @main.best() {
     invariant all.size == added.size and every team, cost in all {
-      cost == if @has_searched(team, @main.best[..at]) { added[team] } else { none }
+      cost == if @has_searched(team, @main.best()[..at]) { added[team] } else { none }
     }
 
     if @market.offers[index].team is some(team) and not @team_costs.has(team) { all[team] = none }
@@ -287,14 +293,14 @@ pub spec fn reports(all: [Verdict], contests: [Contest]) -> Bool {
     verdict is :lost or any contest in contests { contest.gives(position, verdict) }
   })
     and every contest in contests {
-      every offer in contest.main.best {
+      every offer in contest.main.best() {
         all.get(contest.market.offers[offer].position) is some(:won(_))
       }
     }
 }
 
 pub spec fn Contest.gives(self, position: Int, verdict: Verdict) -> Bool {
-  any at, offer in @main.best {
+  any at, offer in @main.best() {
     @market.offers[offer].position == position and verdict is :won(cost) and cost == @costs.get(at)
   }
 }
@@ -307,7 +313,7 @@ pub spec fn reports_contenders(all: [Bool], contests: [Contest]) -> Bool {
 
 pub spec fn Contest.has_contender(self, position: Int) -> Bool {
   if not @is_settled() { return has_position(@market.offers, position) }
-  any offer in @main.best { @market.offers[offer].position == position }
+  any offer in @main.best() { @market.offers[offer].position == position }
 }
 
 // A team has a cost just if every contest knows its part, and then the cost is their sum.
@@ -319,7 +325,7 @@ pub spec fn reports_teams(all: [Int?], contests: [Contest]) -> Bool {
 }
 
 pub spec fn Contest.knows_cost(self, team: Size) -> Bool {
-  (@main.is_finished() or not has_team(@market.offers, team)) and @has_searched(team, @main.best)
+  (@main.is_finished() or not has_team(@market.offers, team)) and @has_searched(team, @main.best())
 }
 
 spec fn Contest.has_searched(self, team: Size, winners: [Size]) -> Bool {
@@ -330,14 +336,14 @@ spec fn Contest.has_searched(self, team: Size, winners: [Size]) -> Bool {
 
 pub spec fn Contest.team_cost(self, team: Size) -> Int { @team_costs.get(team) else 0 }
 
-pub spec fn winner_at(market: Market, main: Search, at: Int) -> Offer? {
-  index = main.best.get(at) else return none
+pub spec fn winner_at(market: Market, main: MainSearch, at: Int) -> Offer? {
+  index = main.best().get(at) else return none
   market.offers.get(index)
 }
 
 pub spec fn are_finished(contests: [Contest]) -> Bool {
   every contest in contests {
-    contest.main.is_finished() and contest.costs.size == contest.main.best.size
+    contest.main.is_finished() and contest.costs.size == contest.main.best().size
   }
 }
 
@@ -346,14 +352,14 @@ pub spec fn steps_taken() -> Int { Contest.advance.calls.sum(call => call.result
 
 // Of this group's offers, the selection has just the best that were found.
 pub spec fn Contest.is_won_by(self, won: Selection) -> Bool {
-  every index, offer in @market.offers { won.has(offer.position) == @main.best.has(index) }
+  every index, offer in @market.offers { won.has(offer.position) == @main.best().has(index) }
 }
 
 pub proof fn winners_are_best(group: Contest, won: Selection) {
   require group.is_won_by(won)
-  claim group.market.allows(won) and value_in(group.market.offers, won) == group.main.best_value
+  claim group.market.allows(won) and value_in(group.market.offers, won) == group.main.best_value()
 
-  search.best_is_a_selection(group.main, group.market)
+  main_search.answer_holds(group.main, group.market)
 }
 
 pub proof fn known_cost_is_exact(group: Contest, team: Size, won: Selection, own: Selection) {
@@ -368,7 +374,7 @@ pub proof fn known_cost_is_exact(group: Contest, team: Size, won: Selection, own
 
   winners_are_best(group, won)
   sums.sum_by_key(
-    group.main.best,
+    group.main.best(),
     index => index,
     offers.size,
     index => if index < offers.size and offers[index].team == team {
@@ -378,6 +384,6 @@ pub proof fn known_cost_is_exact(group: Contest, team: Size, won: Selection, own
     },
     index => market.selected_value(offers, index, own),
   )
-  prove value_in(offers, own) == group.market.team_value(group.main.best, team)
-  if group.main.is_finished() { search.finished_search_is_best(group.main, group.market) }
+  prove value_in(offers, own) == group.market.team_value(group.main.best(), team)
+  main_search.answer_holds(group.main, group.market)
 }

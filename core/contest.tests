@@ -33,11 +33,11 @@ fn most_without(market: Market, set: Size?) -> Int {
   most_from(market.offers.filter(offer => offer.set != set), edit left)
 }
 
-fn expect_true_bounds(search: Search, market: Market, most: Int) {
-  expect search.best_value <= most <= search.upper_bound()
-  expect search.best_value == search.best.sum(offer => market.offers[offer].value)
+fn expect_true_bounds(search: MainSearch, market: Market, most: Int) {
+  expect search.best_value() <= most <= search.upper_bound()
+  expect search.best_value() == search.best().sum(offer => market.offers[offer].value)
   for good, quantity in market.supply {
-    needs = search.best.flat_map(offer => market.offers[offer].needs)
+    needs = search.best().flat_map(offer => market.offers[offer].needs)
     expect needs.filter(need => need.good == good).sum(need => need.amount) <= quantity
   }
 }
@@ -46,7 +46,7 @@ fn expect_true_bounds(search: Search, market: Market, most: Int) {
 test "whatever the agenda's room, the bounds are true at every step and the costs are exact" {
   market = crowded_market(each(0..12))
   room = each(0, 8, 30, 120, 1_000_000)
-  var contest = Contest { main: Search(market), market }
+  var contest = Contest { main: :live(Search(market)), market }
   most = most_without(market, none)
   while not contest.main.is_finished() {
     expect_true_bounds(contest.main, market, most)
@@ -57,19 +57,21 @@ test "whatever the agenda's room, the bounds are true at every step and the cost
     _ = contest.advance(room)
   }
 
-  expect contest.main.best_value == most and contest.upper_bound() == most
-  for at, index in copy contest.main.best {
+  expect contest.main.best_value() == most and contest.upper_bound() == most
+  for at, index in copy contest.main.best() {
     winner = market.offers[index]
     most_for_others = most_without(market, winner.set)
     while contest.costs.size == at {
-      if contest.rerun is some(rerun) { expect_true_bounds(rerun, market, most_for_others) }
+      if contest.rerun is some(rerun) { expect_true_bounds(:live(rerun), market, most_for_others) }
       _ = contest.advance(room)
     }
 
     expect contest.costs[at] == most_for_others - (most - winner.value)
   }
 
-  expect contest.is_finished()
+  expect contest.is_finished() and contest.main is :retired(_, _)
+  expect contest.main.best_value() == most and contest.upper_bound() == most
+  expect_true_bounds(contest.main, market, most)
 }
 
 // Each offer is worth about what it takes, so prices rule out hardly any branch.
@@ -92,11 +94,11 @@ fn hard_market(seed: Int) -> Market {
 fn held_by_groups(count: Size, step_limit: Int, room: Size) -> List<Int> {
   var contests = List.filled_by(count, seed => {
     market = hard_market(seed)
-    Contest { main: Search(market), market }
+    Contest { main: :live(Search(market)), market }
   })
 
   run_all(edit contests, step_limit, room)
-  contests.map(contest => contest.main.agenda.held)
+  contests.map(contest => if contest.main is :live(main) { main.agenda.held } else { 0 })
 }
 
 test "forty hard groups hold less than five times what one may" {

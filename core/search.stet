@@ -115,25 +115,6 @@ fn first_choices(market: Market, absent: Party?) -> Choices {
   choices
 }
 
-// Keeps a finished search's answer, and frees all that it built up on the way. That includes what
-// `without` starts from, so it can't be called after this.
-pub fn Search.retire(edit self, market: Market) {
-  proved require @is_finished() and @is_sound(market) and @absent is none
-  claim @is_finished() and @is_sound(market) and @absent is none
-  claim @best == old @best and @best_value == old @best_value
-
-  self = Search {
-    best: @best,
-    best_value: @best_value,
-    grain: @grain,
-    choices: Choices(market),
-    ceiling: @best_value,
-    relaxation: Relaxation(Market { supply: [], offers: [] }),
-    history: History(0),
-    agenda: Agenda(),
-  }
-}
-
 // Whether every branch has been searched or ruled out, so that `best` can't be beaten.
 pub fn Search.is_finished(self) -> Bool { @ceiling <= @best_value and @agenda.is_empty() }
 
@@ -375,19 +356,9 @@ pub proof fn upper_bound_holds(search: Search, market: Market) {
   claim market.is_upper_bound(search.upper_bound(), search.absent)
 }
 
-pub proof fn best_is_a_selection(search: Search, market: Market) {
-  require search.is_sound(market)
-
-  spec best = market.selection_of(search.best)
-  claim market.admits(best, search.absent) and value_in(market.offers, best) == search.best_value
-  claim every index, offer in market.offers { best.has(offer.position) == search.best.has(index) }
-
-  granted_is_selection(market, search.best)
-}
-
 pub proof fn finished_search_is_best(search: Search, market: Market) {
   require search.is_sound(market), search.is_finished()
   claim market.is_best_value(search.best_value, search.absent)
 
-  best_is_a_selection(search, market)
+  granted_is_selection(market, search.best)
 }

@@ -22,10 +22,10 @@ proof fn costs_are_exact(
 
   prove every i, group in contests {
     every at, cost in group.costs {
-      is_exact_cost(cost, group.market.offers[group.main.best[at]].position, goods, bids, teams)
+      is_exact_cost(cost, group.market.offers[group.main.best()[at]].position, goods, bids, teams)
     }
   } by {
-    search.best_is_a_selection(group.main, group.market)
+    main_search.answer_holds(group.main, group.market)
     combining.cost_is_exact(
       markets,
       whole,
@@ -33,8 +33,8 @@ proof fn costs_are_exact(
       bids,
       teams,
       i,
-      group.market.selection_of(group.main.best),
-      group.market.offers[group.main.best[at]],
+      group.market.selection_of(group.main.best()),
+      group.market.offers[group.main.best()[at]],
       cost,
     )
   }
@@ -55,7 +55,7 @@ proof fn winners_are_the_contests(
   require contest.reports(verdicts, contests)
 
   claim won.can_win(goods, bids, teams)
-  claim won.value(bids) == contests.sum(group => group.main.best_value)
+  claim won.value(bids) == contests.sum(group => group.main.best_value())
   claim every at, verdict in verdicts { verdict is :lost or value_at(bids, at) > 0 }
   claim if contest.are_finished(contests) {
     every verdict in verdicts { verdict is not :won(none) }
@@ -63,7 +63,7 @@ proof fn winners_are_the_contests(
 
   contests_agree(verdicts, contests, whole)
   prove every i, group in contests {
-    markets[i].allows(won) and value_in(markets[i].offers, won) == group.main.best_value
+    markets[i].allows(won) and value_in(markets[i].offers, won) == group.main.best_value()
   } by {
     contest.winners_are_best(group, won)
   }
@@ -164,7 +164,7 @@ proof fn contenders_are_the_contests(
   contests_agree(verdicts, contests, whole)
   prove every i, group in contests {
     market.are_from(markets[i].offers, bids, teams)
-      and value_in(markets[i].offers, won) == group.main.best_value
+      and value_in(markets[i].offers, won) == group.main.best_value()
   } by {
     contest.winners_are_best(group, won)
   }
@@ -235,7 +235,7 @@ proof fn nobody_can_join(
   require auction.is_valid(goods, bids, teams)
   require combining.divide_auction(markets, whole, goods, bids, teams)
   require contest.reports(verdicts, contests)
-  require every group in contests { group.market.is_filled_by(group.main.best) }
+  require every group in contests { group.market.is_filled_by(group.main.best()) }
   require every at, bid in bids { bid.value == 0 or won.has(at) == chosen_in(verdicts).has(at) }
 
   claim won.leaves_no_room(goods, bids, teams)
@@ -248,9 +248,9 @@ proof fn nobody_can_join(
     joined = won.joined_by(at, bids)
     chosen = chosen_in(verdicts)
     prove every i, group in contests {
-      value_in(markets[i].offers, joined) <= group.main.best_value
+      value_in(markets[i].offers, joined) <= group.main.best_value()
     } by {
-      prove every index in group.main.best {
+      prove every index in group.main.best() {
         market.is_selected(group.market.offers, index, joined)
       }
     }
