@@ -12,7 +12,6 @@ import ./core/groups
 import ./core/main_search
 import ./core/market { Market, has_position, has_team, value_in }
 import ./core/outcome { Verdict, chosen_in }
-import ./core/plenty
 import ./core/rounding
 import ./core/selection { Selection, is_exact_cost, is_exact_team_cost, is_upper_bound, value_at }
 import ./core/spares
@@ -105,7 +104,6 @@ pub fn pick(
   caps = caps_of(teams, proof_only(goods))
   var market = Market.of(goods, bids, teams, caps)
   spec whole = market
-  plenty.drop_plentiful_needs(edit market, goods.size + caps.size)
   rounding.add_implied_goods(edit market)
   parts = groups.split(market)
   var contests = parts.map(group => Contest(group))

@@ -6,6 +6,7 @@ part proofs/market
 
 import ./auction { Bid, Good, Team, amount_of }
 import ./caps { Caps, Scope, are_caps_of, caps_stand_for_teams }
+import ./plenty
 import ./selection { Selection, amount_at, are_one_set, is_by, value_at }
 import ./sums
 
@@ -41,7 +42,17 @@ pub data Market {
 
 data AlternativeSet { good: Size, name: Size }
 
+// The auction's market, in which an offer needs only those of its goods that are scarce.
 pub fn Market.of(goods: [Good], bids: [Bid], teams: [Team], caps: Caps) -> Market {
+  proved require auction.is_valid(goods, bids, teams) and are_caps_of(caps, teams)
+  claim result.is_valid() and result.stands_for(goods, bids, teams)
+
+  var market = with_every_need(goods, bids, teams, caps)
+  plenty.drop_plentiful_needs(edit market, first_set_good: goods.size + caps.size)
+  market
+}
+
+fn with_every_need(goods: [Good], bids: [Bid], teams: [Team], caps: Caps) -> Market {
   proved require auction.is_valid(goods, bids, teams) and are_caps_of(caps, teams)
   claim result.is_valid() and result.stands_for(goods, bids, teams)
   claim result.limits_sets(goods.size + caps.size)

@@ -8,23 +8,23 @@ import ./requests { Request, are_requests, requests_by_good }
 import ./selection { Selection }
 import ./sums
 
-// Only the caller's goods and the teams' caps are dropped, which are the first `good_count`. The
-// others are what keeps a set from winning twice.
-pub fn drop_plentiful_needs(edit whole: Market, good_count: Size) {
-  proved require whole.is_valid() and whole.limits_sets(good_count)
+// Only the caller's goods and the teams' caps are dropped, which come before the sets' goods.
+// Those are what keeps a set from winning twice.
+pub fn drop_plentiful_needs(edit whole: Market, first_set_good: Size) {
+  proved require whole.is_valid() and whole.limits_sets(first_set_good)
   claim whole.is_valid() and whole.is_like(old whole)
 
   var plentiful = List<Bool>()
   for good, wanted in requests_by_good(whole) {
-    invariant plentiful.size == good and are_plentiful(plentiful, whole, good_count)
+    invariant plentiful.size == good and are_plentiful(plentiful, whole, first_set_good)
 
-    plentiful.push(good < good_count and is_plentiful(whole, good, wanted))
+    plentiful.push(good < first_set_good and is_plentiful(whole, good, wanted))
   }
 
   spec before = whole
   for edit offer in whole.offers { drop_needs(edit offer, plentiful) }
 
-  proof dropping_keeps_selections(whole, before, plentiful, good_count)
+  proof dropping_keeps_selections(whole, before, plentiful, first_set_good)
 }
 
 fn drop_needs(edit offer: Offer, plentiful: [Bool]) {

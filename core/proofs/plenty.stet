@@ -10,9 +10,9 @@ spec fn never_runs_out(whole: Market, good: Int) -> Bool {
   }
 }
 
-spec fn are_plentiful(plentiful: [Bool], whole: Market, good_count: Int) -> Bool {
+spec fn are_plentiful(plentiful: [Bool], whole: Market, first_set_good: Int) -> Bool {
   every good in 0..plentiful.size {
-    if plentiful[good] { good < good_count and never_runs_out(whole, good) }
+    if plentiful[good] { good < first_set_good and never_runs_out(whole, good) }
   }
 }
 
@@ -70,11 +70,11 @@ proof fn dropping_keeps_selections(
   whole: Market,
   before: Market,
   plentiful: [Bool],
-  good_count: Size,
+  first_set_good: Size,
 ) {
   require before.is_valid(),
-    before.limits_sets(good_count),
-    are_plentiful(plentiful, before, good_count)
+    before.limits_sets(first_set_good),
+    are_plentiful(plentiful, before, first_set_good)
   require whole.supply == before.supply, plentiful.size == before.supply.size
   require whole.offers.size == before.offers.size
   require every i, offer in whole.offers { is_trimmed(offer, before.offers[i], plentiful) }
