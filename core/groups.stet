@@ -10,22 +10,21 @@ import ./market {
 import ./selection { Selection }
 import ./sums
 
-// Returns a market for each group, which has only the goods that its offers compete for. The
-// offers keep their order.
+// Returns a market for each group, which has only the goods that its offers need. The offers keep
+// their order. Any shared need ties two of them together, as `Market.of` has left only scarce ones.
 pub fn split(whole: Market) -> List<Market> {
   proved require whole.is_valid()
   claim are_parts_of(result, whole)
 
-  scarce = scarce_goods(whole)
-  labels = group_labels(whole, scarce)
+  labels = group_labels(whole)
   members = indexes_below(whole.offers.size).group_by(index => labels[index])
   prove divides(members, whole.offers.size, labels)
 
   // An importer's proof can't follow a `proved require` through `map`, so this is a loop.
   var groups = List<Market>()
-  for _, indexes in members { groups.push(group_of(whole, indexes, scarce)) }
+  for _, indexes in members { groups.push(group_of(whole, indexes)) }
 
-  proof groups_are_parts(groups, whole, scarce, labels, members)
+  proof groups_are_parts(groups, whole, labels, members)
   groups
 }
 
@@ -48,72 +47,41 @@ pub spec fn are_parts_of(groups: [Market], whole: Market) -> Bool {
     }
 }
 
-// A good of which there's enough for everyone ties no offers together.
-fn scarce_goods(whole: Market) -> List<Bool> {
-  claim result.size == whole.supply.size
-  claim every good, is_scarce in result {
-    is_scarce == (total_demand(whole.offers, good) > whole.supply[good])
-  }
-
-  var spare = whole.supply.map(quantity => i128(quantity))
-  for index, offer in whole.offers {
-    invariant every good, left in spare {
-      left == whole.supply[good] - total_demand(whole.offers[..index], good)
-    }
-
-    spec before = spare
-    for at, need in offer.needs {
-      invariant every good, left in spare {
-        left == before[good] - amount_in(offer.needs[..at], good)
-      }
-
-      spare[need.good] -= need.amount
-    }
-  }
-
-  spare.map(quantity => quantity < 0)
-}
-
-// Two offers get the same label if a chain of scarce goods links them.
-fn group_labels(whole: Market, scarce: [Bool]) -> List<Size> {
+// Two offers get the same label if a chain of shared goods links them.
+fn group_labels(whole: Market) -> List<Size> {
   claim result.size == whole.offers.size
-  claim keeps_rivals_together(result, whole.offers, scarce)
+  claim keeps_rivals_together(result, whole.offers)
 
   var links = UnionFind.new(), first_users = Map<Size, Size>()
   for index, offer in whole.offers {
     for at, need in offer.needs {
-      invariant every i in 0..index {
-        is_linked(i, whole.offers[i].needs, scarce, first_users, links)
-      }
+      invariant every i in 0..index { is_linked(i, whole.offers[i].needs, first_users, links) }
 
-      invariant is_linked(index, offer.needs[..at], scarce, first_users, links)
+      invariant is_linked(index, offer.needs[..at], first_users, links)
 
-      if scarce[need.good] {
-        _ = links.union(index, first_users.get_or_insert(need.good, index))
-      }
+      _ = links.union(index, first_users.get_or_insert(need.good, index))
     }
   }
 
   links.labels(whole.offers.size)
 }
 
-// The market of just these offers, in which their scarce goods are numbered afresh. They go in the
-// order that the offers list them, which `knapsack.real_good` relies on.
-fn group_of(whole: Market, indexes: [Size], scarce: [Bool]) -> Market {
-  proved require can_be_group(whole, indexes, scarce)
-  claim is_group_of(result, whole, indexes, scarce)
+// The market of just these offers, in which their goods are numbered afresh. They go in the order
+// that the offers list them, which `knapsack.real_good` relies on.
+fn group_of(whole: Market, indexes: [Size]) -> Market {
+  proved require can_be_group(whole, indexes)
+  claim is_group_of(result, whole, indexes)
 
   var goods = Map<Size, Size>(), offers = List<Offer>()
   for at, index in indexes {
-    invariant offers.size == at and copies(offers, whole, indexes, goods, scarce)
+    invariant offers.size == at and copies(offers, whole, indexes, goods)
 
     offer = whole.offers[index]
     var needs = List<Need>()
     for line, need in offer.needs {
-      invariant copies(offers, whole, indexes, goods, scarce)
-      invariant renumbers(needs, offer.needs[..line], goods, scarce)
+      invariant copies(offers, whole, indexes, goods)
+      invariant renumbers(needs, offer.needs[..line], goods)
 
-      if not scarce[need.good] { continue }
       needs.push(Need { good: goods.get_or_insert(need.good, goods.size), amount: need.amount })
     }
 
@@ -122,6 +90,6 @@ fn group_of(whole: Market, indexes: [Size], scarce: [Bool]) -> Market {
 
   implied_count = goods.count((good, _) => good >= whole.supply.size - whole.implied_count)
   group = Market { supply: goods.map((good, _) => whole.supply[good]), offers, implied_count }
-  proof renumbering_keeps_fit(group, whole, indexes, scarce, goods)
+  proof renumbering_keeps_fit(group, whole, indexes, goods)
   group
 }

@@ -34,6 +34,17 @@ test "a good links bids only if there isn't enough of it" {
   expect grouped([(["cable"], none), (["cable"], none), (["cable"], none)]) == [[0, 1, 2]]
 }
 
+test "a set of alternatives has a good only if two of its bids could win" {
+  bids = [
+    Bid { name: "alone", value: 1, bundle: [], one_of: "one" },
+    Bid { name: "hopeless", value: 1, bundle: [("x", 2)], one_of: "one" },
+    Bid { name: "first", value: 1, bundle: [("y", 1)], one_of: "two" },
+    Bid { name: "second", value: 1, bundle: [("y", 1)], one_of: "two" },
+  ]
+
+  expect split(Market.of(stock, bids, [], Map())).map(group => group.supply) == [[], [1]]
+}
+
 test "a bid that can't be met links nothing" {
   expect grouped([(["x"], none), (["x", "y", "y"], none), (["y"], none)]) == [[0], [2]]
 }

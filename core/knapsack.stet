@@ -10,8 +10,7 @@ import ./selection { Selection }
 const most_bytes = 1 << 26
 
 // A group's first good is never an implied one. That's because an offer lists an implied good after
-// the one that implies it, and `groups.split` numbers goods in the order that offers list them. It
-// can't keep just the implied good, since that's only scarce if the other is.
+// the one that implies it, and `groups.split` numbers goods in the order that offers list them.
 pub const real_good = 0
 
 pub data Packing { offers: List<Size>, value: Int }

@@ -1,5 +1,5 @@
-// Takes the goods that can't run out off the offers, so that they tie no groups together. A set of
-// alternatives wins at most once, so of all its requests for a good, only the largest counts.
+// Decides which of an auction's goods are scarce, and takes the others off the offers, so that they
+// tie no groups together. Whatever an offer still needs after this counts as scarce.
 
 part proofs/plenty
 
@@ -8,8 +8,7 @@ import ./requests { Request, are_requests, requests_by_good }
 import ./selection { Selection }
 import ./sums
 
-// Only the caller's goods and the teams' caps are dropped, which come before the sets' goods.
-// Those are what keeps a set from winning twice.
+// The goods from `first_set_good` on are those that keep a set of alternatives from winning twice.
 pub fn drop_plentiful_needs(edit whole: Market, first_set_good: Size) {
   proved require whole.is_valid() and whole.limits_sets(first_set_good)
   claim whole.is_valid() and whole.is_like(old whole)
@@ -18,7 +17,13 @@ pub fn drop_plentiful_needs(edit whole: Market, first_set_good: Size) {
   for good, wanted in requests_by_good(whole) {
     invariant plentiful.size == good and are_plentiful(plentiful, whole, first_set_good)
 
-    plentiful.push(good < first_set_good and is_plentiful(whole, good, wanted))
+    plentiful.push(
+      if good < first_set_good {
+        has_enough_for_each_set(whole, good, wanted)
+      } else {
+        is_uncontested(whole, good, wanted)
+      }
+    )
   }
 
   spec before = whole
@@ -33,7 +38,8 @@ fn drop_needs(edit offer: Offer, plentiful: [Bool]) {
   offer.needs.retain(need => not plentiful[need.good])
 }
 
-fn is_plentiful(whole: Market, good: Size, wanted: [Request]) -> Bool {
+// A set wins at most once, so of all its requests for a good, only the largest counts.
+fn has_enough_for_each_set(whole: Market, good: Size, wanted: [Request]) -> Bool {
   proved require are_requests(wanted, whole.offers, good)
   claim if result { never_runs_out(whole, good) }
 
@@ -47,4 +53,13 @@ fn is_plentiful(whole: Market, good: Size, wanted: [Request]) -> Bool {
 
   proof largest_bound_demand(largest, wanted, whole.offers, good)
   largest.values().sum(amount => i128(amount)) <= whole.supply[good]
+}
+
+// That rule can't judge a set's own good, since it relies on it. A set can only do without its good
+// if it has just one offer.
+fn is_uncontested(whole: Market, good: Size, wanted: [Request]) -> Bool {
+  proved require whole.is_valid() and are_requests(wanted, whole.offers, good)
+  claim if result { fits_every_selection(whole, good) }
+
+  wanted.size == 1 and wanted[0].1 <= whole.supply[good]
 }

@@ -23,9 +23,16 @@ pub fn add_implied_goods(edit whole: Market) {
 
     for lot, count in counts {
       if whole.supply[good] % lot == 0 or count * common_among < wanted.size { continue }
-      add_lots(edit whole, good, wanted, lot)
+      if rules_some_out(whole.supply[good], wanted, lot) { add_lots(edit whole, good, wanted, lot) }
     }
   }
+}
+
+// An implied good is only added if there wouldn't be enough of it for all the requests at once. Any
+// other would take steps, and couldn't tighten the bound.
+fn rules_some_out(supply: Int, wanted: [Request], lot: Int) -> Bool {
+  spare = supply % lot
+  wanted.sum(((_, amount)) => i128(rounded(amount, lot, spare))) > rounded(supply, lot, spare)
 }
 
 // Adds one good, which is another one counted in lots.

@@ -23,3 +23,7 @@ test "nothing is added for an amount that divides the supply, or that few ask fo
   expect with_implied_goods(6, [2, 3, 2]).supply == [6]
   expect with_implied_goods(5, [1, 1, 1, 1, 1, 1, 2]).supply == [5]
 }
+
+test "nothing is added if there are enough lots for all the requests" {
+  expect with_implied_goods(5, [2, 2, 1, 1]).supply == [5]
+}

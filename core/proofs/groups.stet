@@ -2,25 +2,16 @@
 
 part of groups
 
-spec fn total_demand(offers: [Offer], good: Int) -> Int {
-  offers.sum(offer => amount_in(offer.needs, good))
-}
-
-spec fn is_marked(scarce: [Bool], good: Int) -> Bool { 0 <= good < scarce.size and scarce[good] }
-
 // The offer is in one set with the first user of each scarce good that it needs.
 spec fn is_linked(
   index: Int,
   needs: [Need],
-  scarce: [Bool],
   first_users: Map<Size, Size>,
   links: UnionFind,
 ) -> Bool {
   every need in needs {
-    if is_marked(scarce, need.good) {
-      first_users.get(need.good) is some(first)
-        and links.smallest_in_set(first) == links.smallest_in_set(index)
-    }
+    first_users.get(need.good) is some(first)
+      and links.smallest_in_set(first) == links.smallest_in_set(index)
   }
 }
 
@@ -28,13 +19,11 @@ spec fn needs_good(needs: [Need], good: Int) -> Bool {
   any need in needs { need.good == good }
 }
 
-spec fn keeps_rivals_together(labels: [Size], offers: [Offer], scarce: [Bool]) -> Bool {
-  labels.size == offers.size and every good in 0..scarce.size {
+spec fn keeps_rivals_together(labels: [Size], offers: [Offer]) -> Bool {
+  labels.size == offers.size and every good: Int {
     every i, a in offers {
       every j, b in offers {
-        if scarce[good] and needs_good(a.needs, good) and needs_good(b.needs, good) {
-          labels[i] == labels[j]
-        }
+        if needs_good(a.needs, good) and needs_good(b.needs, good) { labels[i] == labels[j] }
       }
     }
   }
@@ -59,26 +48,21 @@ spec fn rises(indexes: [Size]) -> Bool {
   }
 }
 
-spec fn can_be_group(whole: Market, indexes: [Size], scarce: [Bool]) -> Bool {
-  whole.is_valid()
-    and scarce.size == whole.supply.size
-    and rises(indexes)
-    and every index in indexes { index < whole.offers.size }
+spec fn can_be_group(whole: Market, indexes: [Size]) -> Bool {
+  whole.is_valid() and rises(indexes) and every index in indexes { index < whole.offers.size }
 }
 
 // Each good's new number is its place in the map.
-spec fn numbers_goods(goods: Map<Size, Size>, scarce: [Bool]) -> Bool {
-  every at, entry in goods.entry_list() { entry.value == at and is_marked(scarce, entry.key) }
+spec fn numbers_goods(goods: Map<Size, Size>) -> Bool {
+  every at, entry in goods.entry_list() { entry.value == at }
 }
 
 // These are the original's needs for scarce goods, under their new numbers.
-spec fn renumbers(needs: [Need], original: [Need], goods: Map<Size, Size>, scarce: [Bool]) -> Bool {
+spec fn renumbers(needs: [Need], original: [Need], goods: Map<Size, Size>) -> Bool {
   market.are_valid_needs(needs, goods.size)
     and (every need in original {
-      if is_marked(scarce, need.good) {
-        goods.get(need.good) is some(number)
-          and any new in needs { new.good == number and new.amount == need.amount }
-      }
+      goods.get(need.good) is some(number)
+        and any new in needs { new.good == number and new.amount == need.amount }
     })
     and every new in needs {
       any need in original { goods.get(need.good) == new.good }
@@ -86,23 +70,17 @@ spec fn renumbers(needs: [Need], original: [Need], goods: Map<Size, Size>, scarc
 }
 
 // These are the offers at the first few indexes, with their goods renumbered.
-spec fn copies(
-  offers: [Offer],
-  whole: Market,
-  indexes: [Size],
-  goods: Map<Size, Size>,
-  scarce: [Bool],
-) -> Bool {
-  numbers_goods(goods, scarce) and every i, offer in offers {
+spec fn copies(offers: [Offer], whole: Market, indexes: [Size], goods: Map<Size, Size>) -> Bool {
+  numbers_goods(goods) and every i, offer in offers {
     indexes.get(i) is some(index)
       and whole.offers.get(index) is some(original)
       and offer.is_same_bid(original)
-      and renumbers(offer.needs, original.needs, goods, scarce)
+      and renumbers(offer.needs, original.needs, goods)
   }
 }
 
 // The group has these offers, and allows whatever of theirs fits in the scarce goods.
-spec fn is_group_of(group: Market, whole: Market, indexes: [Size], scarce: [Bool]) -> Bool {
+spec fn is_group_of(group: Market, whole: Market, indexes: [Size]) -> Bool {
   group.is_valid()
     and group.offers.size == indexes.size
     and (every i, index in indexes {
@@ -110,9 +88,7 @@ spec fn is_group_of(group: Market, whole: Market, indexes: [Size], scarce: [Bool
     })
     and every selection: Selection {
       group.allows(selection) == every good in 0..whole.supply.size {
-        if is_marked(scarce, good) {
-          demand_from(whole.offers, indexes, selection, good) <= whole.supply[good]
-        }
+        demand_from(whole.offers, indexes, selection, good) <= whole.supply[good]
       }
     }
 }
@@ -121,22 +97,19 @@ proof fn renumbering_keeps_fit(
   group: Market,
   whole: Market,
   indexes: [Size],
-  scarce: [Bool],
   goods: Map<Size, Size>,
 ) {
-  require can_be_group(whole, indexes, scarce), copies(group.offers, whole, indexes, goods, scarce)
+  require can_be_group(whole, indexes), copies(group.offers, whole, indexes, goods)
   require group.offers.size == indexes.size, group.supply.size == goods.size
   require every good, number in goods {
-    number < goods.size and group.supply[number] == whole.supply[good]
+    good < whole.supply.size and number < goods.size and group.supply[number] == whole.supply[good]
   }
 
-  claim is_group_of(group, whole, indexes, scarce)
+  claim is_group_of(group, whole, indexes)
 
   prove every selection: Selection {
     group.allows(selection) == every good in 0..whole.supply.size {
-      if is_marked(scarce, good) {
-        demand_from(whole.offers, indexes, selection, good) <= whole.supply[good]
-      }
+      demand_from(whole.offers, indexes, selection, good) <= whole.supply[good]
     }
   } by {
     prove every good, number in goods {
@@ -151,9 +124,7 @@ proof fn renumbering_keeps_fit(
     }
 
     prove every good in 0..whole.supply.size {
-      if is_marked(scarce, good) and not goods.has(good) {
-        demand_from(whole.offers, indexes, selection, good) == 0
-      }
+      if not goods.has(good) { demand_from(whole.offers, indexes, selection, good) == 0 }
     } by {
       prove every index in indexes { amount_in(whole.offers[index].needs, good) == 0 }
     }
@@ -163,31 +134,23 @@ proof fn renumbering_keeps_fit(
 spec fn are_groups_of(
   groups: [Market],
   whole: Market,
-  scarce: [Bool],
   labels: [Size],
   members: Map<Size, List<Size>>,
 ) -> Bool {
   whole.is_valid()
     and divides(members, whole.offers.size, labels)
-    and keeps_rivals_together(labels, whole.offers, scarce)
+    and keeps_rivals_together(labels, whole.offers)
     and groups.size == members.size
-    and every i, entry in members.entry_list() {
-      is_group_of(groups[i], whole, entry.value, scarce)
-    }
+    and every i, entry in members.entry_list() { is_group_of(groups[i], whole, entry.value) }
 }
 
 proof fn groups_are_parts(
   groups: [Market],
   whole: Market,
-  scarce: [Bool],
   labels: [Size],
   members: Map<Size, List<Size>>,
 ) {
-  require are_groups_of(groups, whole, scarce, labels, members)
-  require every good in 0..whole.supply.size {
-    is_marked(scarce, good) or total_demand(whole.offers, good) <= whole.supply[good]
-  }
-
+  require are_groups_of(groups, whole, labels, members)
   claim are_parts_of(groups, whole)
 
   entries = members.entry_list()
@@ -208,17 +171,11 @@ proof fn groups_are_parts(
     whole.allows(selection) == (every group in groups { group.allows(selection) })
   } by {
     prove every good in 0..whole.supply.size {
-      demand_in(whole.offers, selection, good) <= total_demand(whole.offers, good)
-    }
-
-    prove every good in 0..whole.supply.size {
-      if is_marked(scarce, good) {
-        (demand_in(whole.offers, selection, good) <= whole.supply[good]) == every entry in entries {
-          demand_from(whole.offers, entry.value, selection, good) <= whole.supply[good]
-        }
+      (demand_in(whole.offers, selection, good) <= whole.supply[good]) == every entry in entries {
+        demand_from(whole.offers, entry.value, selection, good) <= whole.supply[good]
       }
     } by {
-      one_group_has_the_demand(whole, scarce, labels, members, selection, good)
+      one_group_has_the_demand(whole, labels, members, selection, good)
     }
   }
 }
@@ -255,14 +212,13 @@ proof fn sum_by_members(members: Map<Size, List<Size>>, labels: [Size], term: fn
 // Every offer that needs a scarce good is in the same group.
 proof fn one_group_has_the_demand(
   whole: Market,
-  scarce: [Bool],
   labels: [Size],
   members: Map<Size, List<Size>>,
   selection: Selection,
   good: Int,
 ) {
   require whole.is_valid(), divides(members, whole.offers.size, labels)
-  require keeps_rivals_together(labels, whole.offers, scarce), is_marked(scarce, good)
+  require keeps_rivals_together(labels, whole.offers)
   claim every most: Int {
     if most >= 0 {
       (demand_in(whole.offers, selection, good) <= most) == every entry in members.entry_list() {

@@ -10,9 +10,18 @@ spec fn never_runs_out(whole: Market, good: Int) -> Bool {
   }
 }
 
+// Unlike `never_runs_out`, this holds even if a set wins twice.
+spec fn fits_every_selection(whole: Market, good: Int) -> Bool {
+  0 <= good < whole.supply.size and every selection: Selection {
+    demand_in(whole.offers, selection, good) <= whole.supply[good]
+  }
+}
+
 spec fn are_plentiful(plentiful: [Bool], whole: Market, first_set_good: Int) -> Bool {
   every good in 0..plentiful.size {
-    if plentiful[good] { good < first_set_good and never_runs_out(whole, good) }
+    if plentiful[good] {
+      (good < first_set_good and never_runs_out(whole, good)) or fits_every_selection(whole, good)
+    }
   }
 }
 
