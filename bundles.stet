@@ -6,7 +6,7 @@ part proofs/bundles
 
 import ./core/auction
 import ./core/caps { caps_of }
-import ./core/combining
+import ./core/proofs/combining
 import ./core/contest { Contest }
 import ./core/groups
 import ./core/main_search

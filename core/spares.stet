@@ -4,7 +4,7 @@ part proofs/spares
 
 import ./auction { Bid, Good, Team }
 import ./caps { Caps, are_caps_of }
-import ./combining
+import ./proofs/combining
 import ./ledger { Ledger }
 import ./outcome { Verdict, chosen_in }
 import ./selection { Selection, flagged, is_by, is_exact_cost, is_exact_team_cost, is_flagged }
