@@ -1,5 +1,5 @@
-// Why what's true of each group's market is true of the caller's auction. This file has the bounds,
-// and what its three parts share.
+// Why what's true of each group's market is true of the caller's auction. This file adds up the
+// groups' bounds, and has what its three parts share.
 
 part combining/winner_costs, combining/team_costs, combining/contenders
 
@@ -52,12 +52,19 @@ pub proof fn bounds_add_up(
   claim is_upper_bound(bounds.sum(), goods, bids, teams)
 }
 
-// The offers that `inside` selects in the group, and those that `outside` selects elsewhere.
-spec fn swapped(whole: Market, group: Market, inside: Selection, outside: Selection) -> Selection {
+// The offers that `inside` selects in the `marked` groups, and those that `outside` selects
+// elsewhere.
+spec fn spliced(
+  groups: [Market],
+  whole: Market,
+  marked: [Bool],
+  inside: Selection,
+  outside: Selection,
+) -> Selection {
   claim every position: Int {
     result.has(position)
       == (has_position(whole.offers, position)
-        and if has_position(group.offers, position) {
+        and if is_in_marked(groups, marked, position) {
           inside.has(position)
         } else {
           outside.has(position)
@@ -68,11 +75,42 @@ spec fn swapped(whole: Market, group: Market, inside: Selection, outside: Select
 
   positions = whole.offers.map(offer => Int(offer.position))
   Selection {
-    positions: positions.filter(position => if has_position(group.offers, position) {
+    positions: positions.filter(position => if is_in_marked(groups, marked, position) {
       inside.has(position)
     } else {
       outside.has(position)
     }),
+  }
+}
+
+spec fn is_in_marked(groups: [Market], marked: [Bool], position: Int) -> Bool {
+  any i, group in groups {
+    is_flagged(marked, i) and has_position(group.offers, position)
+  }
+}
+
+// Marks just one of the groups.
+spec fn only(groups: [Market], at: Int) -> [Bool] {
+  claim every i: Int { is_flagged(result, i) == (0 <= i < groups.size and i == at) }
+
+  range_list(0, groups.size).map(i => i == at)
+}
+
+// No offer is in two groups, so each group sees just one of the two selections.
+proof fn spliced_in_groups(
+  groups: [Market],
+  whole: Market,
+  marked: [Bool],
+  inside: Selection,
+  outside: Selection,
+) {
+  require are_parts_of(groups, whole)
+
+  spec both = spliced(groups, whole, marked, inside, outside)
+  claim every i, group in groups {
+    are_same_in(group, both, if is_flagged(marked, i) { inside } else { outside })
+  } by {
+    only_own_offers_count(group, both, if is_flagged(marked, i) { inside } else { outside })
   }
 }
 
@@ -91,7 +129,7 @@ proof fn swap_in_group(
   require groups[at].allows(inside), outside.can_win(goods, bids, teams)
 
   spec offers = groups[at].offers
-  spec both = swapped(whole, groups[at], inside, outside)
+  spec both = spliced(groups, whole, only(groups, at), inside, outside)
   claim both.can_win(goods, bids, teams)
     and groups[at].allows(outside)
     and value_in(offers, both) == value_in(offers, inside)
@@ -101,15 +139,7 @@ proof fn swap_in_group(
     i == at or value_in(group.offers, both) == value_in(group.offers, outside)
   }
 
-  only_own_offers_count(groups[at], both, inside)
-  prove every i, group in groups {
-    if i != at {
-      group.allows(both) and value_in(group.offers, both) == value_in(group.offers, outside)
-    }
-  } by {
-    only_own_offers_count(group, both, outside)
-  }
-
+  spliced_in_groups(groups, whole, only(groups, at), inside, outside)
   sum_differs_at(
     groups,
     at,
@@ -118,10 +148,44 @@ proof fn swap_in_group(
   )
 }
 
-pub proof fn only_own_offers_count(group: Market, a: Selection, b: Selection) {
+// A best selection stays best if it's `kept` in some groups, and in the others gives way to what
+// was `won`, so long as that can't be beaten there.
+proof fn best_stays_best(
+  groups: [Market],
+  whole: Market,
+  goods: [Good],
+  bids: [Bid],
+  teams: [Team],
+  kept: [Bool],
+  best: Selection,
+  won: Selection,
+) {
+  require divide_auction(groups, whole, goods, bids, teams)
+  require best.is_best(goods, bids, teams, none), won.can_win(goods, bids, teams)
+  require every i, group in groups {
+    is_flagged(kept, i) or group.is_upper_bound(value_in(group.offers, won), none)
+  }
+
+  spec both = spliced(groups, whole, kept, best, won)
+  claim both.is_best(goods, bids, teams, none)
+
+  spliced_in_groups(groups, whole, kept, best, won)
+  prove every group in groups {
+    group.allows(both) and value_in(group.offers, best) <= value_in(group.offers, both)
+  }
+
+  prove both.can_win(goods, bids, teams)
+  sum_le(groups, group => value_in(group.offers, best), group => value_in(group.offers, both))
+  prove best.value(bids) <= both.value(bids)
+}
+
+spec fn are_same_in(group: Market, a: Selection, b: Selection) -> Bool {
+  group.allows(a) == group.allows(b) and value_in(group.offers, a) == value_in(group.offers, b)
+}
+
+proof fn only_own_offers_count(group: Market, a: Selection, b: Selection) {
   require every offer in group.offers { a.has(offer.position) == b.has(offer.position) }
-  claim group.allows(a) == group.allows(b)
-    and value_in(group.offers, a) == value_in(group.offers, b)
+  claim are_same_in(group, a, b)
 }
 
 // A selection that isn't the best can be improved, and that can't go on past the sum of all the

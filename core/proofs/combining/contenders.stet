@@ -2,7 +2,6 @@
 
 part of combining
 
-// A best selection stays best if it's given the winners of the groups that are `settled`.
 pub proof fn contenders_are_enough(
   groups: [Market],
   whole: Market,
@@ -37,68 +36,9 @@ pub proof fn contenders_are_enough(
       }
     }
   } by {
-    narrow = narrowed(groups, whole, settled, won, best)
-    prove every i, group in groups {
-      group.allows(narrow) and value_in(group.offers, best) <= value_in(group.offers, narrow)
-    } by {
-      narrowed_in_group(groups, whole, settled, won, best, i)
-      only_own_offers_count(group, narrow, if settled[i] { won } else { best })
-    }
-
-    sum_le(groups, group => value_in(group.offers, best), group => value_in(group.offers, narrow))
-
+    unsettled = settled.map(is_settled => not is_settled)
+    narrow = spliced(groups, whole, unsettled, best, won)
+    best_stays_best(groups, whole, goods, bids, teams, unsettled, best, won)
     prove narrow.narrows(best, contenders, won)
-  }
-}
-
-// The offers that are `won` in the settled groups, and the `best` elsewhere.
-spec fn narrowed(
-  groups: [Market],
-  whole: Market,
-  settled: [Bool],
-  won: Selection,
-  best: Selection,
-) -> Selection {
-  claim every position: Int {
-    result.has(position)
-      == (has_position(whole.offers, position)
-        and if is_unsettled(groups, settled, position) {
-          best.has(position)
-        } else {
-          won.has(position)
-        })
-  }
-
-  claim market.is_among(result, whole.offers)
-
-  positions = whole.offers.map(offer => Int(offer.position))
-  Selection {
-    positions: positions.filter(position => if is_unsettled(groups, settled, position) {
-      best.has(position)
-    } else {
-      won.has(position)
-    }),
-  }
-}
-
-proof fn narrowed_in_group(
-  groups: [Market],
-  whole: Market,
-  settled: [Bool],
-  won: Selection,
-  best: Selection,
-  at: Int,
-) {
-  require are_parts_of(groups, whole), 0 <= at < groups.size
-
-  spec source = if is_flagged(settled, at) { won } else { best }
-  claim every offer in groups[at].offers {
-    narrowed(groups, whole, settled, won, best).has(offer.position) == source.has(offer.position)
-  }
-}
-
-spec fn is_unsettled(groups: [Market], settled: [Bool], position: Int) -> Bool {
-  any i, group in groups {
-    not is_flagged(settled, i) and has_position(group.offers, position)
   }
 }

@@ -31,8 +31,16 @@ pub proof fn team_costs_add_up(
       is_exact_team_cost(costs.sum(), name, won, goods, bids, teams)
     }
   } by {
-    beside = beside_team(groups, whole, bids, team, name, won, best)
-    best_beside_team(groups, whole, goods, bids, teams, team, won, best)
+    // This is a best selection that has just what was won, wherever the team has an offer.
+    teamless = groups.map(group => not has_team(group.offers, team))
+    beside = spliced(groups, whole, teamless, best, won)
+    best_stays_best(groups, whole, goods, bids, teams, teamless, best, won)
+    spliced_in_groups(groups, whole, teamless, best, won)
+    best_is_best_in_groups(groups, whole, goods, bids, teams, beside)
+    prove every group in groups { market.are_from(group.offers, bids, teams) }
+    prove every at in 0..bids.size {
+      if is_by(bids, at, name) { beside.has(at) == won.has(at) }
+    }
 
     values = range_list(0, groups.size)
       .map(i => value_in(groups[i].offers, beside) - value_in(groups[i].offers, own) + costs[i])
@@ -70,97 +78,27 @@ proof fn values_add_up(
   }
 }
 
-// The offers that are `won` in the groups where the team has some, and the `best` elsewhere.
-spec fn beside_team(
-  groups: [Market],
-  whole: Market,
-  bids: [Bid],
-  team: Size,
-  name: Text,
-  won: Selection,
-  best: Selection,
-) -> Selection {
-  claim every position: Int {
-    result.has(position)
-      == (has_position(whole.offers, position)
-        and if is_by(bids, position, name) or is_near_team(groups, team, position) {
-          won.has(position)
-        } else {
-          best.has(position)
-        })
-  }
-
-  claim market.is_among(result, whole.offers)
-
-  positions = whole.offers.map(offer => Int(offer.position))
-  Selection {
-    positions: positions.filter(
-      position => if is_by(bids, position, name) or is_near_team(groups, team, position) {
-        won.has(position)
-      } else {
-        best.has(position)
-      }
-    ),
-  }
-}
-
-spec fn is_near_team(groups: [Market], team: Size, position: Int) -> Bool {
-  any group in groups {
-    has_team(group.offers, team) and has_position(group.offers, position)
-  }
-}
-
-proof fn best_beside_team(
+// Anything better in one group could be swapped in.
+proof fn best_is_best_in_groups(
   groups: [Market],
   whole: Market,
   goods: [Good],
   bids: [Bid],
   teams: [Team],
-  team: Size,
-  won: Selection,
   best: Selection,
 ) {
-  require divide_auction(groups, whole, goods, bids, teams), team < teams.size
-  require won.can_win(goods, bids, teams), best.is_best(goods, bids, teams, none)
-  require every group in groups {
-    if has_team(group.offers, team) { group.is_upper_bound(value_in(group.offers, won), none) }
-  }
-
-  spec beside = beside_team(groups, whole, bids, team, teams[team].name, won, best)
-  claim beside.is_best(goods, bids, teams, none)
-  claim every group in groups {
-    group.allows(beside)
-      and group.is_upper_bound(value_in(group.offers, beside), none)
-      and if has_team(group.offers, team) {
-        value_in(group.offers, beside) == value_in(group.offers, won)
-      }
-  }
-
-  prove every i, group in groups {
-    group.allows(beside)
-      and group.is_upper_bound(value_in(group.offers, beside), none)
-      and if has_team(group.offers, team) {
-        value_in(group.offers, beside) == value_in(group.offers, won)
-      }
+  require divide_auction(groups, whole, goods, bids, teams), best.is_best(goods, bids, teams, none)
+  claim every i, group in groups {
+    group.allows(best) and group.is_upper_bound(value_in(group.offers, best), none)
   } by {
-    if has_team(group.offers, team) {
-      only_own_offers_count(group, beside, won)
-    } else {
-      prove market.are_from(group.offers, bids, teams)
-      only_own_offers_count(group, beside, best)
-      prove every rival: Selection {
-        if group.allows(rival) {
-          value_in(group.offers, rival) <= value_in(group.offers, best)
-        }
-      } by {
-        swap_in_group(groups, whole, goods, bids, teams, i, rival, best)
+    prove every rival: Selection {
+      if group.allows(rival) {
+        value_in(group.offers, rival) <= value_in(group.offers, best)
       }
+    } by {
+      swap_in_group(groups, whole, goods, bids, teams, i, rival, best)
     }
   }
-
-  prove beside.can_win(goods, bids, teams)
-  sum_le(groups, group => value_in(group.offers, best), group => value_in(group.offers, beside))
-  prove best.value(bids) <= beside.value(bids)
 }
 
 // The most that can be won without a team is the sum of the most in each group.
@@ -231,7 +169,7 @@ proof fn gather_without_team(
         }
       }
     } by {
-      all = swapped(whole, last, inside, rest)
+      all = spliced(groups, whole, only(groups, count - 1), inside, rest)
       swap_in_group(groups, whole, goods, bids, teams, count - 1, inside, rest)
       prove market.are_from(last.offers, bids, teams)
       prove all.can_win_without_team(goods, bids, teams, name)

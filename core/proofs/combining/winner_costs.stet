@@ -37,7 +37,7 @@ pub proof fn cost_is_exact(
       }
     }
   } by {
-    beside = swapped(whole, group, winners, best)
+    beside = spliced(groups, whole, only(groups, at), winners, best)
     swap_in_group(groups, whole, goods, bids, teams, at, winners, best)
     prove beside.is_best(goods, bids, teams, none) and beside.has(winner.position)
     best_without_winner(groups, whole, goods, bids, teams, at, beside, winner, others)
@@ -60,7 +60,7 @@ proof fn best_without_winner(
   require divide_auction(groups, whole, goods, bids, teams), 0 <= at < groups.size
 
   spec group = groups[at]
-  spec without = swapped(whole, group, others, best)
+  spec without = spliced(groups, whole, only(groups, at), others, best)
 
   require best.is_best(goods, bids, teams, none),
     best.has(winner.position),
