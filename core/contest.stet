@@ -105,7 +105,6 @@ pub fn Contest.upper_bound(self) -> Int {
   claim @market.is_upper_bound(result, none)
   claim if @main.is_finished() { result == @main.best_value() }
 
-  // Any better selection is in one of the branches that are left.
   proof main_search.answer_holds(@main, @market)
   @main.upper_bound()
 }

@@ -40,6 +40,8 @@ pub fn pack(offers: [Offer], open: [Size], quantity: Int) -> Packing {
 
     spec before = most
     rows.push(consider(edit most, real_amount(offers[index]), offers[index].value))
+
+    // This is why the table is a bound, one offer at a time.
     proof bounds_extend(most, before, offers, open[..at], index)
   }
 

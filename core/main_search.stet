@@ -41,7 +41,6 @@ pub fn MainSearch.retire(edit self, market: ProofOnly<Market>) {
   claim @is_finished() and @is_sound(market)
   claim @best() == (old self).best() and @best_value() == (old self).best_value()
 
-  proof answer_holds(self, market)
   self = :retired(@best(), @best_value())
 }
 
@@ -66,5 +65,7 @@ pub proof fn answer_holds(main: MainSearch, market: Market) {
   claim if main.is_finished() { main.upper_bound() == main.best_value() }
 
   granted_is_selection(market, main.best())
+
+  // Any better selection is in one of the branches that are left.
   if main is :live(live) { search.upper_bound_holds(live, market) }
 }

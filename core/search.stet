@@ -243,7 +243,6 @@ fn Search.complete_greedily(edit self, market: Market, candidates: [Size]) {
   for at, offer in candidates {
     invariant are_open(@choices.decisions, market, added)
       and every each in added { candidates[..at].has(each) }
-    invariant left.size == market.supply.size
     invariant every good, quantity in left {
       0 <= quantity == @choices.left[good] - market.total_amount(added, good)
     }

@@ -174,8 +174,6 @@ proof fn best_stays_best(
     group.allows(both) and value_in(group.offers, best) <= value_in(group.offers, both)
   }
 
-  prove both.can_win(goods, bids, teams)
-  sum_le(groups, group => value_in(group.offers, best), group => value_in(group.offers, both))
   prove best.value(bids) <= both.value(bids)
 }
 
