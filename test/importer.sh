@@ -1,6 +1,6 @@
 #!/bin/sh
-# Builds the README's examples in a project of their own. Such a project proves this package's
-# `proved require` lines again, and can fail on one even though the package's own proof passes.
+# Runs the README's commands and examples in a project of their own. Such a project proves this
+# package's `proved require` lines again, and can fail on one even though its own proof passes.
 set -e
 
 package=$PWD
@@ -13,15 +13,14 @@ block() {
     '$0 == "```" { inside = 0 } inside; $0 == start { inside = ++seen == number }' "$package/README.md"
 }
 
-stet new "$folder/user" tool empty
+mkdir "$folder/user"
 cd "$folder/user"
-stet add "$package" local/bundles
-rm -f src/main.tests
+eval "$(block sh 1 | sed 's|PATH/TO/THIS/PACKAGE|"$package"|')"
 for number in 1 2 3; do
   block stet $number > src/main.stet
   block text $number > ../expected
 
   stet prove --thorough
-  stet run src/main.stet > ../printed
+  eval "$(block sh 2)" > ../printed
   diff ../expected ../printed
 done
