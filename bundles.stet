@@ -6,12 +6,12 @@ part proofs/bundles
 
 import ./core/auction
 import ./core/caps { caps_of }
-import ./core/proofs/combining
 import ./core/contest { Contest }
 import ./core/groups
 import ./core/main_search
 import ./core/market { Market, has_position, has_team, value_in }
 import ./core/outcome { Verdict, chosen_in }
+import ./core/proofs/combining
 import ./core/rounding
 import ./core/selection { Selection, is_exact_cost, is_exact_team_cost, is_upper_bound, value_at }
 import ./core/spares

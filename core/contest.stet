@@ -15,8 +15,7 @@ pub type Contest {
   pub readonly market: Market,
   pub readonly main: MainSearch,
 
-  // The winning teams' costs that are known so far. The first `passed` of `main.best()` need no
-  // more.
+  // The winning teams' costs that are known so far. The first `passed` winners need no more.
   pub readonly team_costs: Map<Size, Int> = Map(),
   passed: Size = 0,
 

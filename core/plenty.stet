@@ -55,8 +55,8 @@ fn has_enough_for_each_set(whole: Market, good: Size, wanted: [Request]) -> Bool
   largest.values().sum(amount => i128(amount)) <= whole.supply[good]
 }
 
-// That rule can't judge a set's own good, since it relies on it. A set can only do without its good
-// if it has just one offer.
+// The rule above assumes that no set wins twice, so it can't judge the good that sees to that. A
+// set can only do without its own good if it has just one offer.
 fn is_uncontested(whole: Market, good: Size, wanted: [Request]) -> Bool {
   proved require whole.is_valid() and are_requests(wanted, whole.offers, good)
   claim if result { fits_every_selection(whole, good) }

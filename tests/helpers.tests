@@ -10,8 +10,8 @@ pub fn one_each(names: [Str]) -> List<Good> { names.map(name => Good { name, qua
 
 pub fn lights(quantity: Int) -> List<Good> { [Good { name: "light", quantity }] }
 
-// A bid for this `amount` of each good. It's Film's if its name starts with F, and News's if with
-// N.
+// A bid for this `amount` of each good. It's Film's if its name starts with a capital F, and News's
+// if it starts with a capital N. Any other has no team.
 pub fn bid(name: Str, value: Int, goods: [Str], amount: Int = 1, one_of: Text? = none) -> Bid {
   team: Text? = match name[0] {
     'F' => film.name
